@@ -1,0 +1,21 @@
+# Notes
+
+## Open questions about the spec
+- **Do the fractions describe the grid before the outage or during it?** We take them to describe
+  it during the outage, since the planner gives no topology from which to reroute power. So a cable
+  with a limit of 0 stops every farm that still has a fraction on it.
+- **How do equal ranks share a cut?** We cut each farm by the same percentage of what it could give.
+  Equal kilowatts, or larger cuts for the farms that load the cable most, would also fit the spec.
+- **May a newer farm run while an older one on its cable is cut?** We allow it only on room that the
+  older farm can't use, because another cable holds it back or its turbines' minimums don't fit.
+- **Is a turbine stopped as soon as an even share would put it below its minimum?** We hold it at
+  its minimum if the farm's other turbines can take the rest of the cut, and stop it otherwise.
+- **Can a fraction be negative, for power that relieves a cable?** We refuse one.
+
+## Rules that must always hold
+1. No cable carries more than its limit.
+2. My farm is never cut for a cable that it doesn't load, and every cut names its cable.
+3. Each of my turbines is either stopped, or between its minimum and its available output.
+4. My turbines' targets add up to my farm's allowance, in whole kilowatts.
+5. My farm is never cut to make room for a newer one, nor by more than its bottleneck needs.
+6. Farms that were connected on the same day share a cut, in proportion to what they could give.
