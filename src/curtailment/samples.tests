@@ -1,0 +1,33 @@
+// Builders and small generated values that the library's tests share.
+import ./turbines { Kilowatts, Turbine }
+
+pub fn turbine(minimum_kw: Kilowatts, available_kw: Kilowatts) -> Turbine {
+  Turbine { name: "T", available_kw, minimum_kw }
+}
+
+// With outputs this small, ties and gaps are common, and a model can try every total.
+pub type SmallKw = Int where 0 <= it <= 12
+pub data SmallTurbine { minimum_kw: SmallKw, available_kw: SmallKw }
+pub type SmallTurbines = List<SmallTurbine> where it.size <= 6
+
+pub fn turbines_of(samples: [SmallTurbine]) -> List<Turbine> {
+  List.filled_by(samples.size, at => Turbine {
+    name: "T{at}",
+    available_kw: samples[at].available_kw,
+    minimum_kw: samples[at].minimum_kw,
+  })
+}
+
+// Finds the totals that the turbines can give by trying every target of each.
+pub fn every_total(turbines: [Turbine]) -> List<Int> {
+  var totals = Set.of([0])
+  for each_turbine in turbines {
+    for total in totals.keys() {
+      for target in each_turbine.minimum_kw..=each_turbine.available_kw {
+        _ = totals.add(total + target)
+      }
+    }
+  }
+
+  totals.keys().sorted()
+}

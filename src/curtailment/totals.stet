@@ -1,0 +1,141 @@
+// The totals that a group of turbines can give. Minimums leave gaps among them: two turbines that
+// each run from 800 to 1,000 kW can give 0, 800 to 1,000, or 1,600 to 2,000.
+import ./turbines { Turbine, can_follow }
+
+// The totals from `low` to `high`, inclusive.
+data Span { low: Int, high: Int } where 0 <= low <= high
+
+pub type Totals { spans: List<Span> }
+  claim @spans.size > 0 and @spans[0].low == 0
+  claim are_apart(@spans)
+
+// The spans are in order, with a gap between any two.
+spec fn are_apart(spans: [Span]) -> Bool {
+  every j in 0..spans.size {
+    every i in 0..j { spans[i].high + 1 < spans[j].low }
+  }
+}
+
+spec fn overlap(spans: [Span], low: Int, high: Int) -> Bool {
+  any span in spans { span.low <= high and low <= span.high }
+}
+
+// Some choice of which turbines run gives a total from `low` to `high`.
+pub spec fn can_give(turbines: [Turbine], low: Int, high: Int) -> Bool {
+  if turbines.size == 0 { return low <= 0 <= high }
+  first = turbines[0]
+  can_give(turbines[1..], low, high)
+    or (first.minimum_kw <= first.available_kw
+      and can_give(turbines[1..], low - first.available_kw, high - first.minimum_kw))
+}
+
+// `can_give` misses no total: whatever targets the turbines can follow, it includes their sum.
+pub proof fn gives_the_sum(turbines: [Turbine], targets: [Int], low: Int, high: Int) {
+  require can_follow(turbines, targets), low <= targets.sum() <= high
+  claim can_give(turbines, low, high)
+
+  if turbines.size > 0 {
+    first = turbines[0]
+    if targets[0] == 0 {
+      gives_the_sum(turbines[1..], targets[1..], low, high)
+    } else {
+      gives_the_sum(turbines[1..], targets[1..], low - first.available_kw, high - first.minimum_kw)
+    }
+  }
+}
+
+// One of the totals is from `low` to `high`.
+pub spec fn Totals.meet(self, low: Int, high: Int) -> Bool { overlap(@spans, low, high) }
+
+// These are exactly the totals that `turbines` can give.
+pub spec fn Totals.are_of(self, turbines: [Turbine]) -> Bool {
+  every range: Range {
+    if range.low <= range.high {
+      @meet(range.low, range.high) == can_give(turbines, range.low, range.high)
+    }
+  }
+}
+
+// Two bounds of any size, for claims about every range.
+pub spec data Range { low: Int, high: Int }
+
+pub fn Totals.of(turbines: [Turbine]) -> Totals {
+  claim result.are_of(turbines)
+
+  var totals = Totals { spans: [Span { low: 0, high: 0 }] }
+  for at, turbine in reverse turbines {
+    invariant totals.are_of(turbines[at..])
+
+    totals = totals.including(turbine)
+  }
+
+  totals
+}
+
+// The totals with one more turbine, which may run or be stopped.
+pub fn Totals.including(self, turbine: Turbine) -> Totals {
+  claim every range: Range {
+    if range.low <= range.high {
+      result.meet(range.low, range.high)
+        == (@meet(range.low, range.high)
+          or (turbine.can_run()
+            and @meet(range.low - turbine.available_kw, range.high - turbine.minimum_kw)))
+    }
+  }
+
+  if not turbine.can_run() { return copy self }
+  running = @spans.map(span => Span {
+    low: span.low + turbine.minimum_kw,
+    high: span.high + turbine.available_kw,
+  })
+
+  Totals { spans: joined((@spans + running).sorted_by(span => span.low)) }
+}
+
+// Joins the spans that touch.
+fn joined(spans: [Span]) -> List<Span> {
+  proved require every j in 0..spans.size {
+    every i in 0..j { spans[i].low <= spans[j].low }
+  }
+
+  claim are_apart(result)
+  claim if spans.size > 0 { result.size > 0 and result[0].low == spans[0].low }
+  claim every range: Range {
+    if range.low <= range.high {
+      overlap(result, range.low, range.high) == overlap(spans, range.low, range.high)
+    }
+  }
+
+  var apart = List<Span>()
+  for at, span in spans {
+    invariant are_apart(apart)
+    invariant (apart.size > 0) == (at > 0)
+    invariant if at > 0 {
+      apart[0].low == spans[0].low and apart[apart.size - 1].low <= spans[at - 1].low
+    }
+
+    invariant every range: Range {
+      if range.low <= range.high {
+        overlap(apart, range.low, range.high) == overlap(spans[..at], range.low, range.high)
+      }
+    }
+
+    if edit apart.last() is some(last) and span.low <= last.high + 1 {
+      last.high = max(last.high, span.high)
+    } else {
+      apart.push(span)
+    }
+  }
+
+  apart
+}
+
+// The largest total that's no more than `ceiling`.
+pub fn Totals.at_most(self, ceiling: Int) -> Int {
+  require ceiling >= 0
+  claim 0 <= result <= ceiling and @meet(result, result)
+  claim result == ceiling or not @meet(result + 1, ceiling)
+
+  after = @spans.partition_point(span => span.low <= ceiling)
+  min(@spans[after - 1].high, ceiling)
+}

@@ -1,0 +1,23 @@
+// A turbine, and the targets that it can follow.
+
+// A terawatt is the most whose load, counted in billionths of a kilowatt, has room in 64 bits.
+pub const max_kw = 1_000_000_000
+
+pub type Kilowatts = Int where 0 <= it <= max_kw
+
+// A running turbine gives anything from `minimum_kw` to `available_kw`.
+pub data Turbine { name: Text, available_kw: Kilowatts, minimum_kw: Kilowatts }
+
+pub fn Turbine.can_run(self) -> Bool { @minimum_kw <= @available_kw }
+
+// What the turbine gives if nothing holds it back.
+pub fn Turbine.full_kw(self) -> Kilowatts {
+  if @can_run() { @available_kw } else { 0 }
+}
+
+// Each turbine has a target, at which it's either stopped or within its operating range.
+pub spec fn can_follow(turbines: [Turbine], targets: [Int]) -> Bool {
+  targets.size == turbines.size and every at, turbine in turbines {
+    targets[at] == 0 or turbine.minimum_kw <= targets[at] <= turbine.available_kw
+  }
+}
