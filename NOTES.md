@@ -19,3 +19,9 @@
 4. My turbines' targets add up to my farm's allowance, in whole kilowatts.
 5. My farm is never cut to make room for a newer one, nor by more than its bottleneck needs.
 6. Farms that were connected on the same day share a cut, in proportion to what they could give.
+
+## Other rules
+- A farm keeps as many of its first-listed turbines running as its allowance permits, so those listed
+  last are the first to stop. The planner can rotate the stops by reordering them.
+- Running turbines give their minimums, and share the rest of the allowance in proportion to the
+  widths of their ranges.

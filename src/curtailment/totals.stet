@@ -83,13 +83,15 @@ pub fn Totals.including(self, turbine: Turbine) -> Totals {
     }
   }
 
-  if not turbine.can_run() { return copy self }
-  running = @spans.map(span => Span {
-    low: span.low + turbine.minimum_kw,
-    high: span.high + turbine.available_kw,
-  })
+  var spans = copy @spans
+  if turbine.can_run() {
+    spans.append(@spans.map(span => Span {
+      low: span.low + turbine.minimum_kw,
+      high: span.high + turbine.available_kw,
+    }))
+  }
 
-  Totals { spans: joined((@spans + running).sorted_by(span => span.low)) }
+  Totals { spans: joined(spans.sorted_by(span => span.low)) }
 }
 
 // Joins the spans that touch.
@@ -138,4 +140,10 @@ pub fn Totals.at_most(self, ceiling: Int) -> Int {
 
   after = @spans.partition_point(span => span.low <= ceiling)
   min(@spans[after - 1].high, ceiling)
+}
+
+pub fn Totals.has_between(self, low: Int, high: Int) -> Bool {
+  claim if low <= high { result == @meet(low, high) }
+
+  high >= 0 and @at_most(high) >= low
 }

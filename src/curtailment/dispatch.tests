@@ -1,0 +1,47 @@
+import ./samples { SmallTurbines, every_total, turbine, turbines_of }
+
+test "equal turbines share a cut to the kilowatt" {
+  three = [turbine(400, 1000), turbine(400, 1000), turbine(400, 1000)]
+  expect targets(three, 3000) == [1000, 1000, 1000]
+  expect targets(three, 2000) == [666, 667, 667]
+  expect targets(three, 1200) == [400, 400, 400]
+}
+
+test "the last turbines stop when the allowance doesn't cover every minimum" {
+  three = [turbine(400, 1000), turbine(400, 1000), turbine(400, 1000)]
+  expect targets(three, 1199) == [599, 600, 0]
+  expect targets(three, 799) == [799, 0, 0]
+  expect targets(three, 0) == [0, 0, 0]
+}
+
+test "a turbine stays above its minimum while another can take the cut" {
+  expect targets([turbine(800, 1000), turbine(200, 1000)], 1100) == [820, 280]
+}
+
+test "the first turbine stops if the allowance can't be met with it" {
+  expect targets([turbine(600, 600), turbine(500, 500), turbine(500, 500)], 1000) == [0, 500, 500]
+}
+
+test "a turbine with too little wind stays stopped" {
+  expect targets([turbine(500, 499), turbine(100, 300)], 300) == [0, 300]
+}
+
+test "every total is met, and no turbine stops whose minimum would fit" (samples: SmallTurbines) {
+  turbines = turbines_of(samples)
+  for allowance in every_total(turbines) {
+    given = targets(turbines, allowance)
+    expect given.sum() == allowance
+    var minimums = 0
+    for at, target in given {
+      if target == 0 { continue }
+      expect turbines[at].minimum_kw <= target <= turbines[at].available_kw
+      minimums += turbines[at].minimum_kw
+    }
+
+    for at, target in given {
+      if target == 0 and 0 < turbines[at].minimum_kw <= turbines[at].available_kw {
+        expect minimums + turbines[at].minimum_kw > allowance
+      }
+    }
+  }
+}
