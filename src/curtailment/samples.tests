@@ -1,8 +1,32 @@
 // Builders and small generated values that the library's tests share.
+import time
+import ./scenario { Farm, Fraction, Scenario }
 import ./turbines { Kilowatts, Turbine }
 
 pub fn turbine(minimum_kw: Kilowatts, available_kw: Kilowatts) -> Turbine {
   Turbine { name: "T", available_kw, minimum_kw }
+}
+
+pub fn new_year(year: Int) -> time.Date { time.Date.of(year, 1, 1) else panic("that's a date") }
+
+// A farm of one turbine.
+pub fn farm(
+  name: Str,
+  year: Int,
+  available_kw: Kilowatts,
+  fractions: [(Text, Fraction)],
+  minimum_kw: Kilowatts = 0,
+) -> Farm {
+  Farm {
+    name,
+    connected: new_year(year),
+    fractions: Map.of_pairs(fractions),
+    turbines: [turbine(minimum_kw, available_kw)],
+  }
+}
+
+pub fn grid(limits: [(Text, Kilowatts)], take farms: List<Farm>) -> Scenario {
+  Scenario { cable_limits_kw: Map.of_pairs(limits), farms }
 }
 
 // With outputs this small, ties and gaps are common, and a model can try every total.

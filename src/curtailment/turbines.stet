@@ -21,3 +21,12 @@ pub spec fn can_follow(turbines: [Turbine], targets: [Int]) -> Bool {
     targets[at] == 0 or turbine.minimum_kw <= targets[at] <= turbine.available_kw
   }
 }
+
+// All that's available from the turbines that have enough wind to run.
+pub spec fn full_output(turbines: [Turbine]) -> Int {
+  turbines.sum(turbine => if turbine.available_kw < turbine.minimum_kw {
+    0
+  } else {
+    Int(turbine.available_kw)
+  })
+}

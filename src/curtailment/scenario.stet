@@ -1,0 +1,89 @@
+// What the planner supplies, and the check that it makes sense.
+import time
+import ./turbines { Kilowatts, Turbine, full_output, max_kw }
+
+type NinePlaces = Decimal(9)
+pub type Fraction = NinePlaces where 0 <= it <= 1
+
+pub data Scenario { cable_limits_kw: Map<Text, Kilowatts>, farms: List<Farm> }
+
+pub data Farm {
+  name: Text,
+  connected: time.Date,
+
+  // How much of the farm's power crosses each cable. None crosses a cable that's left out.
+  fractions: Map<Text, Fraction>,
+  turbines: List<Turbine>,
+}
+
+// What the farm gives if no cable holds it back.
+pub fn Farm.full_kw(self) -> Int {
+  claim result == full_output(@turbines)
+
+  @turbines.sum(turbine => Int(turbine.full_kw()))
+}
+
+pub type Problem =
+  | repeated_farm(farm: Text)
+  | repeated_turbine(farm: Text, turbine: Text)
+  | unknown_cable(farm: Text, cable: Text)
+  | farm_too_large(farm: Text)
+
+pub Problem is Shown {
+  fn text(self) -> Text {
+    match self {
+      :repeated_farm(farm) => "two farms are named \"{farm}\""
+      :repeated_turbine(farm, turbine) => "farm \"{farm}\" has two turbines named \"{turbine}\""
+      :unknown_cable(farm, cable) => "farm \"{farm}\" crosses \"{cable}\", which has no limit"
+      :farm_too_large(farm) => "farm \"{farm}\" can give more than {max_kw.with_commas()} kW"
+    }
+  }
+}
+
+pub spec fn Scenario.is_valid(self) -> Bool {
+  are_distinct(@farms.map(farm => farm.name)) and every farm in @farms { @admits(farm) }
+}
+
+pub spec fn Scenario.admits(self, farm: Farm) -> Bool {
+  are_distinct(farm.turbines.map(turbine => turbine.name))
+    and full_output(farm.turbines) <= max_kw
+    and every cable, _ in farm.fractions { @cable_limits_kw.has(cable) }
+}
+
+spec fn are_distinct(names: [Text]) -> Bool {
+  every j in 0..names.size {
+    every i in 0..j { names[i] != names[j] }
+  }
+}
+
+pub fn Scenario.check(self) fails Problem {
+  claim succeeds == @is_valid()
+
+  if first_repeat(@farms.map(farm => farm.name)) is some(name) { fail :repeated_farm(name) }
+  for farm in @farms { @check_farm(farm) }
+}
+
+fn Scenario.check_farm(self, farm: Farm) fails Problem {
+  claim succeeds == @admits(farm)
+
+  if first_repeat(farm.turbines.map(turbine => turbine.name)) is some(name) {
+    fail :repeated_turbine(farm.name, name)
+  }
+
+  if farm.full_kw() > max_kw { fail :farm_too_large(farm.name) }
+  for cable, _ in farm.fractions {
+    // To skip a misspelled cable would leave the real one unprotected.
+    if not @cable_limits_kw.has(cable) { fail :unknown_cable(farm.name, cable) }
+  }
+}
+
+fn first_repeat(names: [Text]) -> Text? {
+  claim (result is none) == are_distinct(names)
+
+  var seen = Set<Text>()
+  for name in names {
+    if not seen.add(name) { return name }
+  }
+
+  none
+}

@@ -1,0 +1,28 @@
+import ./samples { farm, grid, turbine }
+
+test "an empty scenario is valid, and so are farms whose turbines have the same names" {
+  grid([], []).check()
+  grid([("A", 5)], [farm("Old", 2010, 9, [("A", 1)]), farm("New", 2020, 9, [])]).check()
+}
+
+test "two farms can't have one name" {
+  twins = grid([], [farm("Old", 2010, 9, []), farm("Old", 2020, 9, [])])
+  expect twins.check() fails :repeated_farm("Old")
+}
+
+test "two turbines of a farm can't have one name" {
+  twins = Farm { ..farm("Old", 2010, 9, []), turbines: [turbine(0, 1), turbine(0, 2)] }
+  expect grid([], [twins]).check() fails :repeated_turbine("Old", "T")
+}
+
+test "a cable that a farm crosses needs a limit" {
+  misspelled = grid([("A", 5)], [farm("Old", 2010, 9, [("a", 1)])])
+  expect misspelled.check() fails :unknown_cable("Old", "a")
+}
+
+test "a farm may give a terawatt and no more" {
+  var huge = farm("Huge", 2010, max_kw, [])
+  grid([], [huge]).check()
+  huge.turbines.append([Turbine { ..turbine(0, 1), name: "U" }])
+  expect grid([], [huge]).check() fails :farm_too_large("Huge")
+}
