@@ -2,7 +2,7 @@
 import time
 import ./turbines { Kilowatts, Turbine, full_output, max_kw }
 
-type NinePlaces = Decimal(9)
+pub type NinePlaces = Decimal(9)
 pub type Fraction = NinePlaces where 0 <= it <= 1
 
 pub data Scenario { cable_limits_kw: Map<Text, Kilowatts>, farms: List<Farm> }

@@ -1,6 +1,6 @@
 // The totals that a group of turbines can give. Minimums leave gaps among them: two turbines that
 // each run from 800 to 1,000 kW can give 0, 800 to 1,000, or 1,600 to 2,000.
-import ./turbines { Turbine, can_follow }
+import ./turbines { Turbine, can_follow, full_output }
 
 // The totals from `low` to `high`, inclusive.
 data Span { low: Int, high: Int } where 0 <= low <= high
@@ -41,6 +41,18 @@ pub proof fn gives_the_sum(turbines: [Turbine], targets: [Int], low: Int, high: 
     } else {
       gives_the_sum(turbines[1..], targets[1..], low - first.available_kw, high - first.minimum_kw)
     }
+  }
+}
+
+// The full output is the largest total.
+pub proof fn gives_up_to_full(turbines: [Turbine], low: Int, high: Int) {
+  claim if can_give(turbines, low, high) { low <= full_output(turbines) }
+  claim if low <= full_output(turbines) <= high { can_give(turbines, low, high) }
+
+  if turbines.size > 0 {
+    first = turbines[0]
+    gives_up_to_full(turbines[1..], low, high)
+    gives_up_to_full(turbines[1..], low - first.available_kw, high - first.minimum_kw)
   }
 }
 

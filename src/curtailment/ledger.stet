@@ -1,0 +1,169 @@
+// Keeps each farm's allowance, and the room that's left on each cable. Allowances start at 0 and
+// only rise, and `offer` is the only way to raise one.
+import time
+import ./rules { after_raising, becomes_held_back, is_held_back, load, load_per_kw, units_per_kw }
+import ./scenario { Farm, Scenario }
+import ./totals { Totals, can_give, gives_up_to_full }
+import ./turbines { full_output }
+
+pub type Ledger {
+  pub readonly scenario: Scenario,
+
+  // These have an item for each farm.
+  pub readonly totals: List<Totals>,
+  pub readonly allowances: List<Int>,
+  pub readonly bottlenecks: List<Text?>,
+
+  // This has an entry for each cable, in billionths of a kilowatt.
+  pub readonly room: Map<Text, Int>,
+}
+  claim @totals.size == @allowances.size == @bottlenecks.size == @scenario.farms.size
+  claim every at, farm in @scenario.farms { @totals[at].are_of(farm.turbines) }
+  claim every at, farm in @scenario.farms {
+    @allowances[at] >= 0 and can_give(farm.turbines, @allowances[at], @allowances[at])
+  }
+
+  // The room is what the allowances leave, and no cable is overloaded.
+  claim every cable: Text { @room.has(cable) == @scenario.cable_limits_kw.has(cable) }
+  claim every cable, room in @room {
+    room >= 0
+      and room
+        == @scenario.cable_limits_kw[cable] * units_per_kw
+          - load(@scenario.farms, @allowances, cable)
+  }
+
+  // A farm with a bottleneck is cut, and that cable is why.
+  claim every at, bottleneck in @bottlenecks {
+    if bottleneck is some(cable) {
+      @allowances[at] < full_output(@scenario.farms[at].turbines)
+        and is_held_back(@scenario, @allowances, at, cable)
+    }
+  }
+
+// How many more kilowatts a farm could give before it overloaded the cable.
+data Headroom { cable: Text, kw: Int }
+
+pub fn Ledger.new(take scenario: Scenario) -> Ledger {
+  claim identical(result.scenario, old scenario)
+  claim every allowance in result.allowances { allowance == 0 }
+
+  var room = Map<Text, Int>()
+  for cable, limit_kw in scenario.cable_limits_kw { room[cable] = limit_kw * units_per_kw }
+  Ledger {
+    totals: scenario.farms.map(farm => Totals.of(farm.turbines)),
+    allowances: List.filled(scenario.farms.size, 0),
+    bottlenecks: scenario.farms.map(_ => none),
+    room,
+    scenario,
+  }
+}
+
+// No farm that's newer than `date` has been given anything yet.
+pub spec fn Ledger.is_turn_of(self, date: time.Date) -> Bool {
+  every at, farm in @scenario.farms { farm.connected <= date or @allowances[at] == 0 }
+}
+
+// The farm is at its full output, or has a bottleneck.
+pub spec fn Ledger.is_settled(self, at: Int) -> Bool {
+  0 <= at < @allowances.size
+    and (@bottlenecks[at] is not none
+      or @allowances[at] == full_output(@scenario.farms[at].turbines))
+}
+
+// Raises a farm's allowance as near to `share_kw` as its turbines and cables permit. If a cable
+// keeps it lower, that cable becomes its bottleneck, and it rises no further.
+pub fn Ledger.offer(edit self, at: Int, share_kw: Int) {
+  proved require 0 <= at < @scenario.farms.size and @is_turn_of(@scenario.farms[at].connected)
+  claim identical(@scenario, old @scenario)
+  claim every other in 0..@allowances.size {
+    other == at
+      or (@allowances[other] == (old @allowances)[other]
+        and @bottlenecks[other] == (old @bottlenecks)[other])
+  }
+
+  claim if share_kw == full_output(@scenario.farms[at].turbines) { @is_settled(at) }
+
+  farm = @scenario.farms[at]
+  allowance = @allowances[at]
+  proof gives_up_to_full(farm.turbines, allowance, allowance)
+  if @bottlenecks[at] is not none or share_kw <= allowance { return }
+
+  var raised = @totals[at].at_most(share_kw)
+  proof gives_up_to_full(farm.turbines, raised, raised)
+  proof gives_up_to_full(farm.turbines, raised + 1, share_kw)
+  least = least_headroom(farm, @room)
+  if least is some(headroom) and raised - allowance > headroom.kw {
+    raised = @totals[at].at_most(allowance + headroom.kw)
+    @bottlenecks[at] = headroom.cable
+  }
+
+  @allowances[at] = raised
+  use_room(edit @room, farm, raised - allowance)
+
+  proof after_raising(@scenario, old @allowances, @allowances, at)
+  prove if @bottlenecks[at] is some(cable) { is_held_back(@scenario, @allowances, at, cable) } by {
+    if least is some(headroom) {
+      becomes_held_back(@scenario, @allowances, at, headroom.cable, allowance + headroom.kw)
+    }
+  }
+}
+
+// Returns none if the farm loads no cable. Of cables that tie, it returns the farm's first.
+fn least_headroom(farm: Farm, room: Map<Text, Int>) -> Headroom? {
+  proved require every _, left in room { left >= 0 }
+  claim if result is some(least) {
+    least.kw >= 0
+      and room.has(least.cable)
+      and (least.kw + 1) * load_per_kw(farm, least.cable) > room[least.cable]
+  }
+
+  claim every cable, left in room {
+    if result is some(least) {
+      least.kw * load_per_kw(farm, cable) <= left
+    } else {
+      load_per_kw(farm, cable) == 0
+    }
+  }
+
+  var least: Headroom? = none
+  for cable, fraction in farm.fractions {
+    invariant if least is some(so_far) {
+      so_far.kw >= 0
+        and room.has(so_far.cable)
+        and (so_far.kw + 1) * load_per_kw(farm, so_far.cable) > room[so_far.cable]
+    }
+
+    invariant every done, left in room {
+      _rest.has(done)
+        or if least is some(so_far) {
+          so_far.kw * load_per_kw(farm, done) <= left
+        } else {
+          load_per_kw(farm, done) == 0
+        }
+    }
+
+    if fraction == 0 { continue }
+    kw = room[cable] / fraction.units
+    if least is some(so_far) and so_far.kw <= kw { continue }
+    least = Headroom { cable, kw }
+  }
+
+  least
+}
+
+fn use_room(edit room: Map<Text, Int>, farm: Farm, extra_kw: Int) {
+  claim every cable: Text { room.has(cable) == (old room).has(cable) }
+  claim every cable, left in room {
+    left == (old room)[cable] - extra_kw * load_per_kw(farm, cable)
+  }
+
+  for cable, fraction in farm.fractions {
+    invariant every name: Text { room.has(name) == (old room).has(name) }
+    invariant every name, left in room {
+      left
+        == (old room)[name] - if _rest.has(name) { 0 } else { extra_kw * load_per_kw(farm, name) }
+    }
+
+    room[cable] -= extra_kw * fraction.units
+  }
+}
