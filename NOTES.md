@@ -25,3 +25,10 @@
   last are the first to stop. The planner can rotate the stops by reordering them.
 - Running turbines give their minimums, and share the rest of the allowance in proportion to the
   widths of their ranges.
+- Within a rank, the farms rise together as a percentage of their full output. One whose next step
+  doesn't fit stays where it is, and the others share what it leaves. So a farm whose share is below
+  its turbines' minimums is stopped, and never lifted above its share at its peers' cost.
+- Where farms of a rank tie for a last kilowatt, or for room that only one of them can run in, the
+  one that's listed first gets it.
+- A farm has one bottleneck: the cable that had the least headroom for it when its next step didn't
+  fit. Of cables that tie, it's the first among the farm's fractions.

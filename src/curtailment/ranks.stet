@@ -1,0 +1,147 @@
+// Hands out the cables' room, oldest connection first. That leaves the cuts to the newest, and
+// unlike cutting for one cable after another, it never cuts a farm that a later cut would have
+// spared.
+import time
+import ./ledger { Ledger }
+import ./scenario { Farm, Scenario }
+import ./turbines { full_output, max_kw }
+
+// A level is a share of a farm's full output, in steps so fine that none adds more than a kilowatt.
+const full_level = max_kw
+type Level = Int where 0 <= it <= full_level
+
+// A farm in a rank, and its position in the scenario.
+data Member { at: Int, full_kw: Int }
+
+fn Member.share_kw(self, level: Level) -> Int { @full_kw * level / full_level }
+
+pub fn allocate(scenario: Scenario) -> Ledger {
+  proved require scenario.is_valid()
+  claim identical(result.scenario, scenario)
+  claim every at in 0..scenario.farms.size { result.is_settled(at) }
+
+  farms = scenario.farms
+  ranks = ranks_by_date(farms)
+  dates = ranks.keys().sorted()
+  prove every farm in farms { dates.has(farm.connected) }
+  var ledger = Ledger.new(scenario)
+  for done, date in dates {
+    invariant identical(ledger.scenario, scenario)
+    invariant every at, farm in farms {
+      if dates[..done].has(farm.connected) {
+        ledger.is_settled(at)
+      } else {
+        ledger.allowances[at] == 0
+      }
+    }
+
+    fill_rank(edit ledger, ranks[date], proof_only(date))
+  }
+
+  ledger
+}
+
+fn ranks_by_date(farms: [Farm]) -> Map<time.Date, List<Member>> {
+  claim every date, rank in result { is_rank_of(farms, rank, date) }
+  claim every at, farm in farms {
+    result.has(farm.connected) and result[farm.connected].any(member => member.at == at)
+  }
+
+  var ranks = Map<time.Date, List<Member>>()
+  for at, farm in farms {
+    invariant every date, rank in ranks { is_rank_of(farms, rank, date) }
+    invariant every done in 0..at {
+      ranks.has(farms[done].connected)
+        and ranks[farms[done].connected].any(member => member.at == done)
+    }
+
+    ranks.get_or_insert(farm.connected, []).push(Member { at, full_kw: farm.full_kw() })
+  }
+
+  ranks
+}
+
+// Each member stands for a farm that was connected on `date`.
+spec fn is_rank_of(farms: [Farm], rank: [Member], date: time.Date) -> Bool {
+  every member in rank {
+    0 <= member.at < farms.size
+      and farms[member.at].connected == date
+      and member.full_kw == full_output(farms[member.at].turbines)
+  }
+}
+
+// Only the farms that were connected on `date` differ.
+spec fn only_rank_changed(before: Ledger, after: Ledger, date: time.Date) -> Bool {
+  identical(before.scenario, after.scenario) and every at, farm in before.scenario.farms {
+    farm.connected == date
+      or (after.allowances[at] == before.allowances[at]
+        and after.bottlenecks[at] == before.bottlenecks[at])
+  }
+}
+
+// Raises the rank's farms together. Each time that a cable fills, the farms that it holds back stay
+// where they are, and the others go on.
+fn fill_rank(edit ledger: Ledger, rank: [Member], date: ProofOnly<time.Date>) {
+  proved require is_rank_of(ledger.scenario.farms, rank, date), ledger.is_turn_of(date)
+  claim only_rank_changed(old ledger, ledger, date)
+  claim every member in rank { ledger.is_settled(member.at) }
+
+  while first_overload(ledger, rank) is some(level) {
+    invariant only_rank_changed(old ledger, ledger, date)
+
+    // Everyone gets the level that fits before anyone takes the last of the room. The second call
+    // then gives at least one more farm a bottleneck, which is why the loop ends.
+    offer_level(edit ledger, rank, level - 1, date)
+    offer_level(edit ledger, rank, level, date)
+  }
+
+  offer_level(edit ledger, rank, full_level, date)
+}
+
+fn offer_level(edit ledger: Ledger, rank: [Member], level: Level, date: ProofOnly<time.Date>) {
+  proved require is_rank_of(ledger.scenario.farms, rank, date), ledger.is_turn_of(date)
+  claim only_rank_changed(old ledger, ledger, date)
+  claim if level == full_level {
+    every member in rank { ledger.is_settled(member.at) }
+  }
+
+  for done, member in rank {
+    invariant only_rank_changed(old ledger, ledger, date)
+    invariant if level == full_level {
+      every earlier in rank[..done] { ledger.is_settled(earlier.at) }
+    }
+
+    ledger.offer(member.at, member.share_kw(level))
+  }
+}
+
+// The lowest level that the cables have no room for, or none if they have room for full output.
+fn first_overload(ledger: Ledger, rank: [Member]) -> Level? {
+  rising = rank.filter(member => ledger.bottlenecks[member.at] is none)
+  if has_room(ledger, rising, full_level) { return none }
+
+  var fits: Level = 0, overloads: Level = full_level
+  while overloads - fits > 1 {
+    middle = (fits + overloads) / 2
+    if has_room(ledger, rising, middle) { fits = middle } else { overloads = middle }
+  }
+
+  overloads
+}
+
+// Whether all of these farms could rise to the level at once.
+fn has_room(ledger: Ledger, rising: [Member], level: Level) -> Bool {
+  var needed = Map<Text, Int>()
+  for member in rising {
+    extra_kw =
+      ledger.totals[member.at].at_most(member.share_kw(level)) - ledger.allowances[member.at]
+    if extra_kw <= 0 { continue }
+    for cable, fraction in ledger.scenario.farms[member.at].fractions {
+      edit load = needed.get_or_insert(cable, 0)
+      load += extra_kw * fraction.units
+      if load > ledger.room[cable] { return false }
+    }
+  }
+
+  true
+}
