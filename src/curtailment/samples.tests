@@ -55,3 +55,39 @@ pub fn every_total(turbines: [Turbine]) -> List<Int> {
 
   totals.keys().sorted()
 }
+
+pub table SmallFraction | value: Fraction {
+  zero                  | 0
+  sliver                | 0.01
+  third                 | 0.333333333
+  half                  | 0.5
+  most                  | 0.75
+  whole                 | 1
+}
+
+pub type SmallYear = Int where 2010 <= it <= 2012
+pub type SmallLimit = Int where 0 <= it <= 60
+pub data SmallFarm { year: SmallYear, fractions: [SmallFraction?; 3], turbines: SmallTurbines }
+pub type SmallFarms = List<SmallFarm> where it.size <= 6
+pub data SmallScenario { limits: [SmallLimit; 3], farms: SmallFarms }
+
+const cable_names: List<Text> = ["A", "B", "C"]
+
+pub fn SmallScenario.build(self) -> Scenario {
+  var built = grid([], [])
+  for at, limit in @limits { built.cable_limits_kw[cable_names[at]] = limit }
+  for number, sample in @farms {
+    var next = Farm {
+      ..farm("F{number}", sample.year, 0, []),
+      turbines: turbines_of(sample.turbines),
+    }
+
+    for at, fraction in sample.fractions {
+      if fraction is some(given) { next.fractions[cable_names[at]] = given.value }
+    }
+
+    built.farms.push(next)
+  }
+
+  built
+}
