@@ -32,3 +32,5 @@
   one that's listed first gets it.
 - A farm has one bottleneck: the cable that had the least headroom for it when its next step didn't
   fit. Of cables that tie, it's the first among the farm's fractions.
+- A turbine with no available output, or less than its minimum, is stopped for low wind. That isn't a
+  cut, names no cable, and doesn't count toward its farm's full output.

@@ -30,3 +30,14 @@ pub spec fn full_output(turbines: [Turbine]) -> Int {
     Int(turbine.available_kw)
   })
 }
+
+// If any turbine gives less than it could, so does the group.
+pub proof fn any_cut_shows(turbines: [Turbine], targets: [Int]) {
+  require can_follow(turbines, targets)
+  claim targets.sum() <= full_output(turbines)
+  claim every at, turbine in turbines {
+    if targets[at] < turbine.full_kw() { targets.sum() < full_output(turbines) }
+  }
+
+  if turbines.size > 0 { any_cut_shows(turbines[1..], targets[1..]) }
+}

@@ -1,0 +1,148 @@
+// Decides which wind farms must reduce their output when shared cables are limited. Describe the
+// grid in a Scenario, and pass it to `plan`.
+
+pub module
+
+import ./dispatch
+import ./ledger { Ledger }
+import ./ranks
+import ./rules { is_held_back, load, load_per_kw, units_per_kw }
+import ./scenario as input
+import ./totals { can_give }
+import ./turbines { any_cut_shows, can_follow, full_output }
+
+pub type NinePlaces = input.NinePlaces
+
+pub type Scenario = input.Scenario
+pub type Farm = input.Farm
+pub type Fraction = input.Fraction
+pub type Problem = input.Problem
+pub type Turbine = turbines.Turbine
+pub type Kilowatts = turbines.Kilowatts
+
+// Farms, turbines and cables are in the scenario's order.
+pub data Plan { farms: List<FarmPlan>, cables: List<CableLoad> }
+
+pub data FarmPlan {
+  name: Text,
+  full_kw: Int,  // what it would give if no cable held it back
+  allowance_kw: Int,
+  bottleneck: Text?,  // the cable that it's cut for, if it's cut
+  turbines: List<TurbinePlan>,
+}
+
+pub data TurbinePlan { name: Text, target_kw: Int, status: Status, bottleneck: Text? }
+
+// A turbine that's `reduced` or `stopped` has a bottleneck. One in `low_wind` couldn't run anyway.
+pub type Status = full | reduced | stopped | low_wind
+
+// The load is rounded up to a whole kilowatt.
+pub data CableLoad { name: Text, limit_kw: Int, load_kw: Int }
+
+pub spec fn Plan.allowances(self) -> [Int] { @farms.map(farm => farm.allowance_kw) }
+pub spec fn FarmPlan.targets(self) -> [Int] { @turbines.map(turbine => turbine.target_kw) }
+
+pub fn plan(scenario: Scenario) -> Plan fails Problem {
+  claim succeeds == scenario.is_valid()
+  claim if succeeds { result.farms.size == scenario.farms.size }
+
+  // No cable is overloaded.
+  claim if succeeds {
+    every cable, limit_kw in scenario.cable_limits_kw {
+      load(scenario.farms, result.allowances(), cable) <= limit_kw * units_per_kw
+    }
+  }
+
+  // Each turbine is stopped or in its range, the targets add up, and every cut names a cable.
+  claim if succeeds {
+    every at, farm in scenario.farms { result.farms[at].is_plan_for(farm) }
+  }
+
+  // The farm loads that cable, which has no room for more, even with every newer farm stopped.
+  claim if succeeds {
+    every at, farm in result.farms {
+      if farm.bottleneck is some(cable) {
+        load_per_kw(scenario.farms[at], cable) > 0
+          and is_held_back(scenario, result.allowances(), at, cable)
+      }
+    }
+  }
+
+  scenario.check()
+  ledger = ranks.allocate(scenario)
+  var farms = List<FarmPlan>()
+  for at, farm in scenario.farms {
+    invariant farms.size == at
+    invariant every done, planned in farms {
+      planned.is_plan_for(scenario.farms[done])
+        and planned.allowance_kw == ledger.allowances[done]
+        and planned.bottleneck == ledger.bottlenecks[done]
+    }
+
+    farms.push(plan_farm(farm, ledger.allowances[at], ledger.bottlenecks[at]))
+  }
+
+  prove farms.map(farm => farm.allowance_kw) == ledger.allowances
+  Plan { farms, cables: cable_loads(ledger) }
+}
+
+pub spec fn FarmPlan.is_plan_for(self, farm: Farm) -> Bool {
+  @name == farm.name
+    and can_follow(farm.turbines, @targets())
+    and @targets().sum() == @allowance_kw
+    and @full_kw == full_output(farm.turbines)
+    and (@bottleneck is not none) == (@allowance_kw < @full_kw)
+    and every at, turbine in farm.turbines { @turbines[at].is_plan_for(turbine, @bottleneck) }
+}
+
+// A turbine that could give more than its target names its farm's bottleneck, and no other does.
+pub spec fn TurbinePlan.is_plan_for(self, turbine: Turbine, bottleneck: Text?) -> Bool {
+  is_cut = turbine.minimum_kw <= turbine.available_kw and @target_kw < turbine.available_kw
+  @name == turbine.name
+    and if is_cut {
+      bottleneck is not none and @bottleneck == bottleneck
+    } else {
+      @bottleneck is none
+    }
+}
+
+fn plan_farm(farm: Farm, allowance_kw: Int, bottleneck: Text?) -> FarmPlan {
+  proved require can_give(farm.turbines, allowance_kw, allowance_kw)
+  proved require (bottleneck is not none) == (allowance_kw < full_output(farm.turbines))
+  claim result.is_plan_for(farm)
+  claim result.allowance_kw == allowance_kw and result.bottleneck == bottleneck
+
+  targets = dispatch.targets(farm.turbines, allowance_kw)
+  proof any_cut_shows(farm.turbines, targets)
+  planned =
+    List.filled_by(targets.size, at => plan_turbine(farm.turbines[at], targets[at], bottleneck))
+  prove planned.map(turbine => turbine.target_kw) == targets
+  FarmPlan { name: farm.name, full_kw: farm.full_kw(), allowance_kw, bottleneck, turbines: planned }
+}
+
+fn plan_turbine(turbine: Turbine, target_kw: Int, bottleneck: Text?) -> TurbinePlan {
+  status: Status = if turbine.full_kw() == 0 {
+    :low_wind
+  } else if target_kw == turbine.available_kw {
+    :full
+  } else if target_kw == 0 {
+    :stopped
+  } else {
+    :reduced
+  }
+
+  TurbinePlan {
+    name: turbine.name,
+    target_kw,
+    status,
+    bottleneck: if status is :reduced | :stopped { bottleneck } else { none },
+  }
+}
+
+fn cable_loads(ledger: Ledger) -> List<CableLoad> {
+  ledger.scenario.cable_limits_kw.map((name, limit_kw) => CableLoad {
+    name,
+    limit_kw,
+    load_kw: limit_kw - ledger.room[name] / units_per_kw,
+  })
+}

@@ -1,0 +1,64 @@
+import ./samples { SmallScenario, farm, grid }
+
+test "a plan has each turbine's target and status, and the cable behind each cut" {
+  west = Farm {
+    ..farm("West", 2020, 0, [("A", 0.5)]),
+    turbines: [
+      Turbine { name: "W1", available_kw: 300, minimum_kw: 300 },
+      Turbine { name: "W2", available_kw: 1000, minimum_kw: 400 },
+      Turbine { name: "W3", available_kw: 1000, minimum_kw: 400 },
+      Turbine { name: "W4", available_kw: 399, minimum_kw: 400 },
+    ],
+  }
+
+  expect plan(grid([("A", 500), ("B", 70)], [west])) == Plan {
+    farms: [
+      FarmPlan {
+        name: "West",
+        full_kw: 2300,
+        allowance_kw: 1000,
+        bottleneck: "A",
+        turbines: [
+          TurbinePlan { name: "W1", target_kw: 300, status: :full, bottleneck: none },
+          TurbinePlan { name: "W2", target_kw: 700, status: :reduced, bottleneck: "A" },
+          TurbinePlan { name: "W3", target_kw: 0, status: :stopped, bottleneck: "A" },
+          TurbinePlan { name: "W4", target_kw: 0, status: :low_wind, bottleneck: none },
+        ],
+      },
+    ],
+    cables: [
+      CableLoad { name: "A", limit_kw: 500, load_kw: 500 },
+      CableLoad { name: "B", limit_kw: 70, load_kw: 0 },
+    ],
+  }
+}
+
+test "a farm with no wind or no turbines isn't cut, even behind a dead cable" {
+  calm = farm("Calm", 2010, 0, [("A", 1)])
+  planned = plan(grid([("A", 0)], [calm, Farm { ..calm, name: "Bare", turbines: [] }]))
+  expect planned.farms.all(
+    each_farm => each_farm.allowance_kw == 0 and each_farm.bottleneck is none
+  )
+  expect planned.farms[0].turbines[0].status == :low_wind
+}
+
+test "an empty scenario has an empty plan, and an invalid one has none" {
+  expect plan(grid([], [])) == Plan { farms: [], cables: [] }
+  expect plan(grid([], [farm("Old", 2010, 9, [("A", 1)])])) fails :unknown_cable("Old", "A")
+}
+
+test "a cable's reported load is what the targets put on it, rounded up" (sample: SmallScenario) {
+  scenario = sample.build()
+  planned = plan(scenario)
+  expect planned.cables.map(cable => cable.name) == scenario.cable_limits_kw.keys()
+  for cable in planned.cables {
+    var exact: input.NinePlaces = 0
+    for at, each_farm in scenario.farms {
+      fraction = each_farm.fractions.get(cable.name) else continue
+      for turbine in planned.farms[at].turbines { exact += fraction * turbine.target_kw }
+    }
+
+    expect cable.load_kw == exact.to_int(:up)
+    expect cable.load_kw <= cable.limit_kw == scenario.cable_limits_kw[cable.name]
+  }
+}
