@@ -34,3 +34,6 @@
   fit. Of cables that tie, it's the first among the farm's fractions.
 - A turbine with no available output, or less than its minimum, is stopped for low wind. That isn't a
   cut, names no cable, and doesn't count toward its farm's full output.
+- A scenario is refused whole if a field is missing, unknown or repeated, if two farms or two of a
+  farm's turbines have one name, or if a farm crosses a cable that has no limit. Names are compared
+  exactly, so `A` and `a` are different cables.

@@ -3,6 +3,7 @@
 
 pub module
 
+import json { Json }
 import ./dispatch
 import ./ledger { Ledger }
 import ./ranks
@@ -21,7 +22,7 @@ pub type Turbine = turbines.Turbine
 pub type Kilowatts = turbines.Kilowatts
 
 // Farms, turbines and cables are in the scenario's order.
-pub data Plan { farms: List<FarmPlan>, cables: List<CableLoad> }
+pub data Plan is Json { farms: List<FarmPlan>, cables: List<CableLoad> }
 
 pub data FarmPlan {
   name: Text,

@@ -1,13 +1,14 @@
 // What the planner supplies, and the check that it makes sense.
+import json { Json }
 import time
 import ./turbines { Kilowatts, Turbine, full_output, max_kw }
 
 pub type NinePlaces = Decimal(9)
 pub type Fraction = NinePlaces where 0 <= it <= 1
 
-pub data Scenario { cable_limits_kw: Map<Text, Kilowatts>, farms: List<Farm> }
+pub data Scenario is Json { cable_limits_kw: Map<Text, Kilowatts>, farms: List<Farm> }
 
-pub data Farm {
+pub data Farm is Json {
   name: Text,
   connected: time.Date,
 

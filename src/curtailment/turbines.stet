@@ -1,4 +1,5 @@
 // A turbine, and the targets that it can follow.
+import json { Json }
 
 // A terawatt is the most whose load, counted in billionths of a kilowatt, has room in 64 bits.
 pub const max_kw = 1_000_000_000
@@ -6,7 +7,7 @@ pub const max_kw = 1_000_000_000
 pub type Kilowatts = Int where 0 <= it <= max_kw
 
 // A running turbine gives anything from `minimum_kw` to `available_kw`.
-pub data Turbine { name: Text, available_kw: Kilowatts, minimum_kw: Kilowatts }
+pub data Turbine is Json { name: Text, available_kw: Kilowatts, minimum_kw: Kilowatts }
 
 pub fn Turbine.can_run(self) -> Bool { @minimum_kw <= @available_kw }
 

@@ -1,0 +1,53 @@
+// These tests run the real main on a simulated machine.
+import server/scenarios { CommandResult, run_command }
+
+const one_farm = `{"cable_limits_kw": {"A": 300}, "farms": [{"name": "West", "connected": "2020-05-01", "fractions": {"A": 0.5}, "turbines": [{"name": "W1", "available_kw": 1000, "minimum_kw": 400}]}]}`
+
+fn with_tool(scene: fn()) {
+  scenarios.run(main, autostart: false, files: [("in.json", one_farm)], scene)
+}
+
+test "prints the plan for a file or for standard input" with scenarios {
+  turbine = `{"name":"W1","target_kw":600,"status":"reduced","bottleneck":"A"}`
+  farm = `{"name":"West","full_kw":1000,"allowance_kw":600,"bottleneck":"A","turbines":[` + turbine
+  plan = `{"farms":[` + farm + `]}],"cables":[{"name":"A","limit_kw":300,"load_kw":300}]}`
+  expected = CommandResult { stdout: json.pretty(plan) + "\n" }
+  with_tool(() => {
+    expect run_command("in.json") == expected
+    expect run_command("", input: one_farm) == expected
+    expect run_command("-", input: one_farm) == expected
+  })
+}
+
+// Expects the command to refuse `one_farm` once `from` is replaced.
+fn expect_refusal(from: Str, to: Str, message: Str) {
+  expect run_command("", input: one_farm.replace(from, to))
+    == CommandResult { exit_code: 1, stderr: "curtail: {message}\n" }
+}
+
+test "a bad scenario is refused with its reason, and no plan" with scenarios {
+  with_tool(() => {
+    expect_refusal("0.5", "1.5", `"farms[0].fractions.*": must be 0 to 1`)
+    expect_refusal("0.5", "-0.5", `"farms[0].fractions.*": must be 0 to 1`)
+    expect_refusal(
+      "0.5",
+      "0.1234567891",
+      `"farms[0].fractions.*": must have at most 9 digits after the point`,
+    )
+    expect_refusal("300", `300, "A": 9`, `"cable_limits_kw.*": appears twice`)
+    expect_refusal("300", "-1", `"cable_limits_kw.*": must be 0 to 1000000000`)
+    expect_refusal("400", "400.5", `"farms[0].turbines[0].minimum_kw": must be a whole number`)
+    expect_refusal("05-01", "02-30", `"farms[0].connected": must be a date, such as 2026-01-02`)
+    expect_refusal(`"fractions": {"A": 0.5},`, "", `"farms[0].fractions": is needed`)
+    expect_refusal(`"A": 0.5`, `"B": 0.5`, `farm "West" crosses "B", which has no limit`)
+    expect_refusal("]}]}", "", "must be JSON, but ends too soon")
+  })
+}
+
+test "a missing file or a wrong option exits with 2" with scenarios {
+  with_tool(() => {
+    expect run_command("x")
+      == CommandResult { exit_code: 2, stderr: "curtail: \"x\": no such file or folder\n" }
+    expect run_command("--fast in.json").exit_code == 2
+  })
+}
