@@ -1,4 +1,4 @@
-// curtail [FILE]
+// curtail [--json] [FILE]
 //
 // Reads a scenario as JSON, and prints its plan. Exits with 1 if the scenario is refused, with 2
 // for a wrong command line or input that can't be read, and with 3 if output was lost.
@@ -7,10 +7,12 @@ import io
 import json
 import system
 import ./curtailment/curtailment { Scenario }
+import ./report
 
 // Decides which wind farms must reduce their output when shared cables are limited.
 data Options {
   file: cli.FileOrDash?,  // the scenario, as JSON; standard input if it's left out
+  json: Bool,             // print the plan as JSON, and not as tables
 }
 
 Options is cli.Cli { file as "FILE" }
@@ -22,7 +24,7 @@ fn main() -> u8 {
   // A strict read keeps a misspelled field or a repeated cable from going unnoticed.
   scenario = json.decode_strict<Scenario>(input) catch e { return complain(1, "{e}") }
   plan = curtailment.plan(scenario) catch e { return complain(1, "{e}") }
-  output = json.pretty(json.encode(plan)) + "\n"
+  output = if options.json { json.pretty(json.encode(plan)) + "\n" } else { report.tables(plan) }
   io.with_stdout(add => add(output)) catch e { return complain(3, "output was lost: {e}") }
   0
 }

@@ -7,15 +7,15 @@ fn with_tool(scene: fn()) {
   scenarios.run(main, autostart: false, files: [("in.json", one_farm)], scene)
 }
 
-test "prints the plan for a file or for standard input" with scenarios {
+test "prints the plan as JSON, for a file or for standard input" with scenarios {
   turbine = `{"name":"W1","target_kw":600,"status":"reduced","bottleneck":"A"}`
   farm = `{"name":"West","full_kw":1000,"allowance_kw":600,"bottleneck":"A","turbines":[` + turbine
   plan = `{"farms":[` + farm + `]}],"cables":[{"name":"A","limit_kw":300,"load_kw":300}]}`
   expected = CommandResult { stdout: json.pretty(plan) + "\n" }
   with_tool(() => {
-    expect run_command("in.json") == expected
-    expect run_command("", input: one_farm) == expected
-    expect run_command("-", input: one_farm) == expected
+    expect run_command("--json in.json") == expected
+    expect run_command("--json", input: one_farm) == expected
+    expect run_command("--json -", input: one_farm) == expected
   })
 }
 
@@ -49,5 +49,43 @@ test "a missing file or a wrong option exits with 2" with scenarios {
     expect run_command("x")
       == CommandResult { exit_code: 2, stderr: "curtail: \"x\": no such file or folder\n" }
     expect run_command("--fast in.json").exit_code == 2
+  })
+}
+
+const outage: [u8] = embed "../examples/outage.json"
+
+// Gannet leaves 17,000 kW on the north cable, which is half of what Puffin and Skua would put on
+// it.
+test "prints the example's plan as tables" with scenarios {
+  expected = """
+    Farm    Full kW  Allowance kW  Bottleneck
+    Gannet   16,000        16,000
+    Puffin   24,000        12,000  North export
+    Skua     20,000        10,000  North export
+    Tern     15,000        15,000
+
+    Farm    Turbine  Target kW  Status    Bottleneck
+    Gannet  G1           8,000  full
+    Gannet  G2           8,000  full
+    Gannet  G3               0  low wind
+    Puffin  P1           6,000  reduced   North export
+    Puffin  P2           6,000  reduced   North export
+    Skua    S1          10,000  full
+    Skua    S2               0  stopped   North export
+    Tern    T1          15,000  full
+
+    Cable         Limit kW  Load kW
+    North export    33,000   33,000
+    South export    40,000   20,000
+    """
+  with_tool(() => {
+    expect run_command("", input: outage) == CommandResult { stdout: expected + "\n" }
+  })
+}
+
+test "a name can't put a control character on the screen" with scenarios {
+  with_tool(() => {
+    printed = run_command("", input: one_farm.replace("West", `We\u001bst`))
+    expect printed.exit_code == 0 and not printed.stdout.has(27)
   })
 }
