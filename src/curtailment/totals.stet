@@ -85,63 +85,85 @@ pub fn Totals.of(turbines: [Turbine]) -> Totals {
 }
 
 // The totals with one more turbine, which may run or be stopped.
-pub fn Totals.including(self, turbine: Turbine) -> Totals {
+pub fn Totals.including(take self, turbine: Turbine) -> Totals {
   claim every range: Range {
     if range.low <= range.high {
       result.meet(range.low, range.high)
-        == (@meet(range.low, range.high)
+        == ((old self).meet(range.low, range.high)
           or (turbine.can_run()
-            and @meet(range.low - turbine.available_kw, range.high - turbine.minimum_kw)))
+            and (old self).meet(range.low - turbine.available_kw, range.high - turbine.minimum_kw)))
     }
   }
 
-  var spans = copy @spans
-  if turbine.can_run() {
-    spans.append(@spans.map(span => Span {
-      low: span.low + turbine.minimum_kw,
-      high: span.high + turbine.available_kw,
-    }))
+  if not turbine.can_run() { return self }
+
+  // This merges the spans in which the turbine is stopped with those in which it runs.
+  var merged = List<Span>(), next = 0
+  merged.reserve(@spans.size)
+  for at, span in @spans {
+    invariant are_apart(merged)
+      and at <= next <= @spans.size
+      and (merged.size > 0) == (at > 0)
+      and (next > 0) == (at > 0)
+    invariant if at > 0 {
+      merged[0].low == 0 and merged[merged.size - 1].low <= @spans[at - 1].low + turbine.minimum_kw
+    }
+
+    invariant if at > 0 and next < @spans.size {
+      @spans[at - 1].low + turbine.minimum_kw < @spans[next].low
+    }
+
+    invariant is_merge(merged, @spans[..next], @spans[..at], turbine)
+
+    running = Span { low: span.low + turbine.minimum_kw, high: span.high + turbine.available_kw }
+    while next < @spans.size and @spans[next].low <= running.low {
+      invariant are_apart(merged) and at <= next <= @spans.size and (merged.size > 0) == (next > 0)
+      invariant if next > 0 {
+        merged[0].low == 0 and merged[merged.size - 1].low <= running.low
+      }
+
+      invariant if 0 < next < @spans.size { merged[merged.size - 1].low <= @spans[next].low }
+      invariant is_merge(merged, @spans[..next], @spans[..at], turbine)
+
+      add_span(edit merged, @spans[next])
+      next += 1
+    }
+
+    add_span(edit merged, running)
   }
 
-  Totals { spans: joined(spans.sorted_by(span => span.low)) }
+  Totals { spans: merged }
 }
 
-// Joins the spans that touch.
-fn joined(spans: [Span]) -> List<Span> {
-  proved require every j in 0..spans.size {
-    every i in 0..j { spans[i].low <= spans[j].low }
+// `merged` has the totals of `stopped`, and those of `running` with the turbine's output added.
+spec fn is_merge(merged: [Span], stopped: [Span], running: [Span], turbine: Turbine) -> Bool {
+  every range: Range {
+    if range.low <= range.high {
+      overlap(merged, range.low, range.high)
+        == (overlap(stopped, range.low, range.high)
+          or overlap(running, range.low - turbine.available_kw, range.high - turbine.minimum_kw))
+    }
   }
+}
 
-  claim are_apart(result)
-  claim if spans.size > 0 { result.size > 0 and result[0].low == spans[0].low }
+// Adds a span that starts no lower than the last one, and joins the two if they touch.
+fn add_span(edit spans: List<Span>, span: Span) {
+  proved require are_apart(spans), spans.size == 0 or spans[spans.size - 1].low <= span.low
+  claim are_apart(spans) and spans.size > 0 and spans[spans.size - 1].low <= span.low
+  claim spans[0].low == if old spans.size > 0 { (old spans)[0].low } else { span.low }
   claim every range: Range {
     if range.low <= range.high {
-      overlap(result, range.low, range.high) == overlap(spans, range.low, range.high)
+      overlap(spans, range.low, range.high)
+        == (overlap(old spans, range.low, range.high)
+          or (span.low <= range.high and range.low <= span.high))
     }
   }
 
-  var apart = List<Span>()
-  for at, span in spans {
-    invariant are_apart(apart)
-    invariant (apart.size > 0) == (at > 0)
-    invariant if at > 0 {
-      apart[0].low == spans[0].low and apart[apart.size - 1].low <= spans[at - 1].low
-    }
-
-    invariant every range: Range {
-      if range.low <= range.high {
-        overlap(apart, range.low, range.high) == overlap(spans[..at], range.low, range.high)
-      }
-    }
-
-    if edit apart.last() is some(last) and span.low <= last.high + 1 {
-      last.high = max(last.high, span.high)
-    } else {
-      apart.push(span)
-    }
+  if edit spans.last() is some(last) and span.low <= last.high + 1 {
+    last.high = max(last.high, span.high)
+  } else {
+    spans.push(span)
   }
-
-  apart
 }
 
 // The largest total that's no more than `ceiling`.
