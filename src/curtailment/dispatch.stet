@@ -9,65 +9,69 @@ pub fn targets(turbines: [Turbine], allowance: Int) -> List<Int> {
   claim can_follow(turbines, result)
   claim result.sum() == allowance
 
-  ranges = choose_ranges(turbines, allowance)
-  least = ranges.sum(range => range.low)
-  extras = split(allowance - least, ranges.map(range => range.high - range.low))
+  ranges = choose_ranges(turbines, turbines.size, Totals.of([]), allowance, allowance)
+  extras = split(allowance - combined(ranges).low, ranges.map(range => range.high - range.low))
   List.filled_by(ranges.size, at => ranges[at].low + extras[at])
 }
 
 // The targets that a turbine may be given. A stopped turbine's range holds only 0.
 data Range { low: Int, high: Int } where 0 <= low <= high
 
-// Decides which turbines run. Each in turn runs if those after it can still make up the allowance.
-fn choose_ranges(turbines: [Turbine], allowance: Int) -> List<Range> {
-  proved require can_give(turbines, allowance, allowance)
-  claim result.size == turbines.size
-  claim every at, range in result {
-    range.high == 0
-      or (range.low == turbines[at].minimum_kw and range.high == turbines[at].available_kw)
+const stopped = Range { low: 0, high: 0 }
+
+fn running(turbine: Turbine) -> Range {
+  if turbine.can_run() {
+    Range { low: turbine.minimum_kw, high: turbine.available_kw }
+  } else {
+    stopped
   }
-
-  claim result.sum(range => range.low) <= allowance <= result.sum(range => range.high)
-
-  of_last = totals_of_last(turbines)
-  var ranges = List<Range>()
-
-  // The turbines that are still undecided have to give a total from `low` to `high`.
-  var low = allowance, high = allowance
-  for at, turbine in turbines {
-    invariant ranges.size == at
-    invariant low <= high and can_give(turbines[at..], low, high)
-    invariant low == allowance - ranges.sum(range => range.high)
-    invariant high == allowance - ranges.sum(range => range.low)
-
-    later = of_last[turbines.size - at - 1]
-    if turbine.can_run()
-        and later.has_between(low - turbine.available_kw, high - turbine.minimum_kw) {
-      ranges.push(Range { low: turbine.minimum_kw, high: turbine.available_kw })
-      low -= turbine.available_kw
-      high -= turbine.minimum_kw
-    } else {
-      ranges.push(Range { low: 0, high: 0 })
-    }
-  }
-
-  ranges
 }
 
-// Item n of the result has the totals of the last n turbines.
-fn totals_of_last(turbines: [Turbine]) -> List<Totals> {
-  claim result.size == turbines.size + 1
-  claim every count, totals in result { totals.are_of(turbines[turbines.size - count..]) }
+spec fn least(ranges: [Range]) -> Int { ranges.sum(range => range.low) }
+spec fn most(ranges: [Range]) -> Int { ranges.sum(range => range.high) }
 
-  var of_last: List<Totals> = [Totals.of([])]
-  for count in 0..turbines.size {
-    invariant of_last.size == count + 1
-    invariant every n, totals in of_last { totals.are_of(turbines[turbines.size - n..]) }
+// What turbines in these ranges can give together.
+fn combined(ranges: [Range]) -> Range {
+  claim result.low == least(ranges) and result.high == most(ranges)
 
-    of_last.push(of_last[count].including(turbines[turbines.size - count - 1]))
-  }
+  Range { low: ranges.sum(range => range.low), high: ranges.sum(range => range.high) }
+}
 
-  of_last
+// Decides which of the first `count` turbines run, so that all the turbines can give a total from
+// `low` to `high`. `later` has the totals of the rest. Each turbine in turn runs if those after it
+// can still make up the difference.
+//
+// It works by halves because a plain loop would have to keep the totals of every tail of the list,
+// which can take gigabytes for turbines that are only ever on or off.
+fn choose_ranges(
+  turbines: [Turbine],
+  count: Size,
+  later: Totals,
+  low: Int,
+  high: Int,
+) -> List<Range> {
+  decreases count
+  proved require count <= turbines.size and later.are_of(turbines[count..])
+  proved require low <= high and can_give(turbines, low, high)
+  claim result.size == count
+  claim every at, range in result { range == stopped or range == running(turbines[at]) }
+  claim can_give(turbines[count..], low - most(result), high - least(result))
+
+  all_running = turbines[..count].map(running)
+  by_all = combined(all_running)
+  if later.has_between(low - by_all.high, high - by_all.low) { return all_running }
+  if count == 1 { return [stopped] }
+
+  half = count / 2
+  after_half = later.including_first(turbines[half..], count - half)
+  front = choose_ranges(turbines, half, after_half, low, high)
+  by_front = combined(front)
+  back =
+    choose_ranges(turbines[half..], count - half, later, low - by_front.high, high - by_front.low)
+  prove turbines[half..][count - half..] == turbines[count..]
+  prove least(front + back) == least(front) + least(back)
+  prove most(front + back) == most(front) + most(back)
+  front + back
 }
 
 // Splits `amount` in proportion to `widths`. What's rounded off one share is carried to the next.

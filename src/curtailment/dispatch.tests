@@ -45,3 +45,29 @@ test "every total is met, and no turbine stops whose minimum would fit" (samples
     }
   }
 }
+
+test "the turbines that run are the first choice that works, in listed order" (
+  samples: SmallTurbines,
+) {
+  // With a minimum above 0, a turbine runs exactly when it has a target.
+  turbines = turbines_of(samples).map(sample => turbine(sample.minimum_kw + 1, sample.available_kw))
+  for allowance in every_total(turbines) {
+    var expected = List<Bool>()
+
+    // Later choices prefer earlier turbines, so the last one that works is the one to expect.
+    for choice in 0..1 << turbines.size {
+      runs = List.filled_by(turbines.size, at => (choice >> (turbines.size - 1 - at)) % 2 == 1)
+      var low = 0, high = 0, is_possible = true
+      for at, candidate in turbines {
+        if not runs[at] { continue }
+        low += candidate.minimum_kw
+        high += candidate.available_kw
+        if candidate.minimum_kw > candidate.available_kw { is_possible = false }
+      }
+
+      if is_possible and low <= allowance <= high { expected = runs }
+    }
+
+    expect targets(turbines, allowance).map(target => target > 0) == expected
+  }
+}

@@ -74,18 +74,26 @@ pub spec data Range { low: Int, high: Int }
 pub fn Totals.of(turbines: [Turbine]) -> Totals {
   claim result.are_of(turbines)
 
-  var totals = Totals { spans: [Span { low: 0, high: 0 }] }
-  for at, turbine in reverse turbines {
+  Totals { spans: [Span { low: 0, high: 0 }] }.including_first(turbines, turbines.size)
+}
+
+// Given the totals of the turbines after the first `count`, returns the totals of them all.
+pub fn Totals.including_first(self, turbines: [Turbine], count: Size) -> Totals {
+  proved require count <= turbines.size and @are_of(turbines[count..])
+  claim result.are_of(turbines)
+
+  var totals = self
+  for at in reverse 0..count {
     invariant totals.are_of(turbines[at..])
 
-    totals = totals.including(turbine)
+    totals = totals.including(turbines[at])
   }
 
   totals
 }
 
 // The totals with one more turbine, which may run or be stopped.
-pub fn Totals.including(take self, turbine: Turbine) -> Totals {
+fn Totals.including(take self, turbine: Turbine) -> Totals {
   claim every range: Range {
     if range.low <= range.high {
       result.meet(range.low, range.high)
