@@ -1,11 +1,12 @@
 // The terms in which the library's claims about cables are stated. Loads are exact, in billionths
 // of a kilowatt.
 import time
-import ./scenario { Farm, Scenario }
+import ./scenario { Farm, Fraction, Scenario }
 import ./totals { can_give, gives_the_sum }
 import ./turbines { can_follow }
 
-pub const units_per_kw = 1_000_000_000
+const all_of_it: Fraction = 1
+pub const units_per_kw = all_of_it.units
 
 // The load that each of the farm's kilowatts puts on the cable.
 pub spec fn load_per_kw(farm: Farm, cable: Text) -> Int {
