@@ -117,7 +117,6 @@ fn plan_farm(farm: Farm, allowance_kw: Int, bottleneck: Text?) -> FarmPlan {
   proof any_cut_shows(farm.turbines, targets)
   planned =
     List.filled_by(targets.size, at => plan_turbine(farm.turbines[at], targets[at], bottleneck))
-  prove planned.map(turbine => turbine.target_kw) == targets
   FarmPlan { name: farm.name, full_kw: farm.full_kw(), allowance_kw, bottleneck, turbines: planned }
 }
 

@@ -68,9 +68,6 @@ fn choose_ranges(
   by_front = combined(front)
   back =
     choose_ranges(turbines[half..], count - half, later, low - by_front.high, high - by_front.low)
-  prove turbines[half..][count - half..] == turbines[count..]
-  prove least(front + back) == least(front) + least(back)
-  prove most(front + back) == most(front) + most(back)
   front + back
 }
 

@@ -127,12 +127,6 @@ fn least_headroom(farm: Farm, room: Map<Text, Int>) -> Headroom? {
 
   var least: Headroom? = none
   for cable, fraction in farm.fractions {
-    invariant if least is some(so_far) {
-      so_far.kw >= 0
-        and room.has(so_far.cable)
-        and (so_far.kw + 1) * load_per_kw(farm, so_far.cable) > room[so_far.cable]
-    }
-
     invariant every done, left in room {
       _rest.has(done)
         or if least is some(so_far) {

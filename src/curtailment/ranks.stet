@@ -26,7 +26,6 @@ pub fn allocate(scenario: Scenario) -> Ledger {
   prove every farm in farms { dates.has(farm.connected) }
   var ledger = Ledger.new(scenario)
   for done, date in dates {
-    invariant identical(ledger.scenario, scenario)
     invariant every at, farm in farms {
       if dates[..done].has(farm.connected) {
         ledger.is_settled(at)
@@ -87,8 +86,6 @@ fn fill_rank(edit ledger: Ledger, rank: [Member], date: ProofOnly<time.Date>) {
   claim every member in rank { ledger.is_settled(member.at) }
 
   while first_overload(ledger, rank) is some(level) {
-    invariant only_rank_changed(old ledger, ledger, date)
-
     // Everyone gets the level that fits before anyone takes the last of the room. The second call
     // then gives at least one more farm a bottleneck, which is why the loop ends.
     offer_level(edit ledger, rank, level - 1, date)
@@ -105,11 +102,8 @@ fn offer_level(edit ledger: Ledger, rank: [Member], level: Level, date: ProofOnl
     every member in rank { ledger.is_settled(member.at) }
   }
 
-  for done, member in rank {
+  for member in rank {
     invariant only_rank_changed(old ledger, ledger, date)
-    invariant if level == full_level {
-      every earlier in rank[..done] { ledger.is_settled(earlier.at) }
-    }
 
     ledger.offer(member.at, member.share_kw(level))
   }

@@ -92,6 +92,8 @@ pub proof fn becomes_held_back(
   claim is_held_back(scenario, allowances, at, cable)
 
   farm = scenario.farms[at]
+
+  // No newer farm is running, so to stop them all would free nothing.
   prove load_up_to(farm.connected, scenario.farms, allowances, cable)
     == load(scenario.farms, allowances, cable)
   prove every targets: List<Int> {

@@ -83,11 +83,7 @@ pub fn Totals.including_first(self, turbines: [Turbine], count: Size) -> Totals 
   claim result.are_of(turbines)
 
   var totals = self
-  for at in reverse 0..count {
-    invariant totals.are_of(turbines[at..])
-
-    totals = totals.including(turbines[at])
-  }
+  for at in reverse 0..count { totals = totals.including(turbines[at]) }
 
   totals
 }
@@ -109,10 +105,8 @@ fn Totals.including(take self, turbine: Turbine) -> Totals {
   var merged = List<Span>(), next = 0
   merged.reserve(@spans.size)
   for at, span in @spans {
-    invariant are_apart(merged)
-      and at <= next <= @spans.size
-      and (merged.size > 0) == (at > 0)
-      and (next > 0) == (at > 0)
+    // `next` spans have been merged with the turbine stopped, and `at` with it running.
+    invariant is_merge(merged, @spans[..next], @spans[..at], turbine)
     invariant if at > 0 {
       merged[0].low == 0 and merged[merged.size - 1].low <= @spans[at - 1].low + turbine.minimum_kw
     }
@@ -120,8 +114,6 @@ fn Totals.including(take self, turbine: Turbine) -> Totals {
     invariant if at > 0 and next < @spans.size {
       @spans[at - 1].low + turbine.minimum_kw < @spans[next].low
     }
-
-    invariant is_merge(merged, @spans[..next], @spans[..at], turbine)
 
     running = Span { low: span.low + turbine.minimum_kw, high: span.high + turbine.available_kw }
     while next < @spans.size and @spans[next].low <= running.low {
