@@ -7,9 +7,10 @@
 - **How do equal ranks share a cut?** We cut each farm by the same percentage of what it could give.
   Equal kilowatts, or larger cuts for the farms that load the cable most, would also fit the spec.
 - **May a newer farm run while an older one on its cable is cut?** We allow it only on room that the
-  older farm can't use, because another cable holds it back or its turbines' minimums don't fit.
-- **Is a turbine stopped as soon as an even share would put it below its minimum?** We hold it at
-  its minimum if the farm's other turbines can take the rest of the cut, and stop it otherwise.
+  older farm can't use, because another cable holds it back, its turbines' minimums don't fit, or
+  what's left is too little for one more of its kilowatts.
+- **Is a turbine stopped as soon as an even share would put it below its minimum?** We keep it at
+  or above its minimum if the farm's other turbines can take the rest of the cut, and else stop it.
 - **Can a fraction be negative, for power that relieves a cable?** We refuse one.
 
 ## Rules that must always hold
@@ -21,8 +22,8 @@
 6. Farms that were connected on the same day share a cut, in proportion to what they could give.
 
 ## Other rules
-- A farm keeps as many of its first-listed turbines running as its allowance permits, so those listed
-  last are the first to stop. The planner can rotate the stops by reordering them.
+- Each turbine, in listed order, keeps running if its farm's allowance can still be met with it. So
+  among like turbines the last ones stop first, and the planner can rotate stops by reordering them.
 - Running turbines give their minimums, and share the rest of the allowance in proportion to the
   widths of their ranges.
 - Within a rank, the farms rise together as a percentage of their full output. One whose next step
