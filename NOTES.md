@@ -29,8 +29,9 @@
 - Within a rank, the farms rise together as a percentage of their full output. One whose next step
   doesn't fit stays where it is, and the others share what it leaves. So a farm whose share is below
   its turbines' minimums is stopped, and never lifted above its share at its peers' cost.
-- Where farms of a rank tie for a last kilowatt, or for room that only one of them can run in, the
-  one that's listed first gets it.
+- A last kilowatt, or room that only one farm of a rank can run in, goes to the farm whose next step
+  takes it to the smallest percentage of its full output. Farms tie only if those percentages are
+  exactly equal, and then the one that's listed first gets it.
 - A farm has one bottleneck: the cable that had the least headroom for it when its next step didn't
   fit. Of cables that tie, it's the first among the farm's fractions.
 - A turbine with no available output, or less than its minimum, is stopped for low wind. That isn't a

@@ -4,7 +4,7 @@
 import time
 import ./ledger { Ledger }
 import ./scenario { Farm, Scenario }
-import ./turbines { full_output, max_kw }
+import ./turbines { Kilowatts, full_output, max_kw }
 
 // A level is a share of a farm's full output, in steps so fine that none adds more than a kilowatt.
 const full_level = max_kw
@@ -86,10 +86,14 @@ fn fill_rank(edit ledger: Ledger, rank: [Member], date: ProofOnly<time.Date>) {
   claim every member in rank { ledger.is_settled(member.at) }
 
   while first_overload(ledger, rank) is some(level) {
-    // Everyone gets the level that fits before anyone takes the last of the room. The second call
-    // then gives at least one more farm a bottleneck, which is why the loop ends.
+    // Everyone gets the level that fits before anyone takes the last of the room. The steps then
+    // give at least one more farm a bottleneck, which is why the loop ends.
     offer_level(edit ledger, rank, level - 1, date)
-    offer_level(edit ledger, rank, level, date)
+    for step in steps_to(level, rank) {
+      invariant only_rank_changed(old ledger, ledger, date)
+
+      ledger.offer(step.at, step.kw)
+    }
   }
 
   offer_level(edit ledger, rank, full_level, date)
@@ -107,6 +111,19 @@ fn offer_level(edit ledger: Ledger, rank: [Member], level: Level, date: ProofOnl
 
     ledger.offer(member.at, member.share_kw(level))
   }
+}
+
+// A farm's rise by one kilowatt, to `kw` out of `full_kw`.
+data Step { at: Int, kw: Kilowatts, full_kw: Kilowatts }
+
+// The steps from the level below to this one. Large farms' percentages can differ by less than a
+// level, so they're compared exactly. The smallest goes first, or in a tie, the farm listed first.
+fn steps_to(level: Level, rank: [Member]) -> List<Step> {
+  var steps = rank
+    .filter(member => member.share_kw(level - 1) < member.share_kw(level))
+    .map(member => Step { at: member.at, kw: member.share_kw(level), full_kw: member.full_kw })
+  steps.sort_with((a, b) => (a.kw * b.full_kw, a.at) < (b.kw * a.full_kw, b.at))
+  steps
 }
 
 // The lowest level that the cables have no room for, or none if they have room for full output.

@@ -61,6 +61,21 @@ test "an odd kilowatt goes to the farm that's listed first" {
   expect outcome(grid([("A", 1000)], farms)) == "X 334 by A, Y 333 by A, Z 333 by A"
 }
 
+test "in a near tie, the smaller percentage gets the odd kilowatt, however the farms are listed" {
+  size = each(300_000, max_kw - 1)
+  farms = [farm("X", 2015, size, [("A", 1)]), farm("Y", 2015, size + 1, [("A", 1)])]
+  expect outcome(grid([("A", 101)], farms)) == "X 50 by A, Y 51 by A"
+  expect outcome(grid([("A", 101)], farms.reversed())) == "Y 51 by A, X 50 by A"
+}
+
+test "room that only one farm can run in goes to the smaller percentage, and else to the first" {
+  first = farm("X", 2015, 300_000, [("A", 1)], 299_999)
+  smaller = farm("Y", 2015, 299_999, [("A", 1)], 299_998)
+  expect outcome(grid([("A", 400_000)], [first, smaller])) == "X 0 by A, Y 299999"
+  twin = Farm { ..first, name: "Y" }
+  expect outcome(grid([("A", 400_000)], [first, twin])) == "X 300000, Y 0 by A"
+}
+
 test "a rank shares what one of its farms can't use" {
   others = [farm("Y", 2015, 2000, [("A", 1)]), farm("Z", 2015, 1000, [("A", 1)])]
   limits: List<(Text, Kilowatts)> = [("A", 1600), ("B", 100)]

@@ -1,4 +1,5 @@
 // Builders and small generated values that the library's tests share.
+import random
 import time
 import ./scenario { Farm, Fraction, Scenario }
 import ./turbines { Kilowatts, Turbine }
@@ -84,6 +85,42 @@ pub fn SmallScenario.build(self) -> Scenario {
 
     for at, fraction in sample.fractions {
       if fraction is some(given) { next.fractions[cable_names[at]] = given.value }
+    }
+
+    built.farms.push(next)
+  }
+
+  built
+}
+
+// From a real turbine's size to a third of the most that a farm may give.
+pub table Bulk | kw: Kilowatts {
+  turbine      | 15_000
+  farm         | 300_000
+  largest      | 333_333_000
+}
+
+// Five farms whose turbines are all within a few kilowatts of `bulk`. They have few totals, so a
+// model can still try each, and their percentages often nearly tie.
+pub fn large_scenario(seed: u64, bulk: Bulk) -> Scenario {
+  var rng = random.new(seed), built = grid([], [])
+  for cable in cable_names {
+    built.cable_limits_kw[cable] = (1 + rng.below(3)) * bulk.kw + rng.below(30)
+  }
+
+  for number in 0..5 {
+    var next = Farm { ..farm("F{number}", 2010 + rng.below(2), 0, []), turbines: [] }
+    for at in 0..1 + rng.below(3) {
+      minimum_kw = bulk.kw + rng.below(6)
+      next.turbines.push(Turbine {
+        name: "T{at}",
+        minimum_kw,
+        available_kw: minimum_kw + rng.below(6),
+      })
+    }
+
+    for cable in cable_names {
+      next.fractions[cable] = SmallFraction.all[rng.below(SmallFraction.all.size)].value
     }
 
     built.farms.push(next)
