@@ -54,7 +54,11 @@ pub fn plan(scenario: Scenario) -> Plan fails Problem {
     }
   }
 
-  // Each turbine is stopped or in its range, the targets add up, and every cut names a cable.
+  // Each cable is reported, in order, with its limit and its true load.
+  claim if succeeds { are_loads_of(result.cables, scenario, result.allowances()) }
+
+  // Each turbine is stopped or in its range and has the right status, the targets add up, and every
+  // cut names a cable.
   claim if succeeds {
     every at, farm in scenario.farms { result.farms[at].is_plan_for(farm) }
   }
@@ -100,11 +104,23 @@ pub spec fn FarmPlan.is_plan_for(self, farm: Farm) -> Bool {
 pub spec fn TurbinePlan.is_plan_for(self, turbine: Turbine, bottleneck: Text?) -> Bool {
   is_cut = turbine.minimum_kw <= turbine.available_kw and @target_kw < turbine.available_kw
   @name == turbine.name
+    and @status.describes(turbine, @target_kw)
     and if is_cut {
       bottleneck is not none and @bottleneck == bottleneck
     } else {
       @bottleneck is none
     }
+}
+
+// Exactly one status describes each target that a turbine can follow.
+pub spec fn Status.describes(self, turbine: Turbine, target_kw: Int) -> Bool {
+  has_wind = turbine.available_kw > 0 and turbine.available_kw >= turbine.minimum_kw
+  match self {
+    :full => has_wind and target_kw == turbine.available_kw
+    :reduced => has_wind and 0 < target_kw < turbine.available_kw
+    :stopped => has_wind and target_kw == 0
+    :low_wind => not has_wind and target_kw == 0
+  }
 }
 
 fn plan_farm(farm: Farm, allowance_kw: Int, bottleneck: Text?) -> FarmPlan {
@@ -139,7 +155,20 @@ fn plan_turbine(turbine: Turbine, target_kw: Int, bottleneck: Text?) -> TurbineP
   }
 }
 
+pub spec fn are_loads_of(cables: [CableLoad], scenario: Scenario, allowances: [Int]) -> Bool {
+  limits = scenario.cable_limits_kw.entry_list()
+  cables.size == limits.size and every at, cable in cables {
+    cable.name == limits[at].key
+      and cable.limit_kw == limits[at].value
+      and (cable.load_kw - 1) * units_per_kw
+        < load(scenario.farms, allowances, cable.name)
+        <= cable.load_kw * units_per_kw
+  }
+}
+
 fn cable_loads(ledger: Ledger) -> List<CableLoad> {
+  claim are_loads_of(result, ledger.scenario, ledger.allowances)
+
   ledger.scenario.cable_limits_kw.map((name, limit_kw) => CableLoad {
     name,
     limit_kw,

@@ -42,6 +42,23 @@ test "a farm with no wind or no turbines isn't cut, even behind a dead cable" {
   expect planned.farms[0].turbines[0].status == :low_wind
 }
 
+fn status_behind(limit_kw: Kilowatts, minimum_kw: Kilowatts, available_kw: Kilowatts) -> Status {
+  west = farm("West", 2020, available_kw, [("A", 1)], minimum_kw)
+  plan(grid([("A", limit_kw)], [west])).farms[0].turbines[0].status
+}
+
+test status_behind {
+  1000, 400, 1000 => :full
+  400, 400, 400   => :full
+  999, 400, 1000  => :reduced
+  400, 400, 1000  => :reduced
+  1, 0, 1000      => :reduced
+  399, 400, 1000  => :stopped
+  0, 0, 1000      => :stopped
+  1000, 400, 399  => :low_wind
+  1000, 0, 0      => :low_wind
+}
+
 test "an empty scenario has an empty plan, and an invalid one has none" {
   expect plan(grid([], [])) == Plan { farms: [], cables: [] }
   expect plan(grid([], [farm("Old", 2010, 9, [("A", 1)])])) fails :unknown_cable("Old", "A")
