@@ -2,16 +2,50 @@
 import ./totals { Totals, can_give }
 import ./turbines { Turbine, can_follow }
 
+// Each running turbine gives its minimum, and a part of the rest of the allowance. That part is
+// less than a kilowatt from its exact share by the width of its range.
+pub spec fn share_by_range(turbines: [Turbine], targets: [Int]) -> Bool {
+  ranges = ranges_of(turbines, targets)
+  rest = targets.sum() - least(ranges)
+  whole = most(ranges) - least(ranges)
+  whole == 0 or every at, range in ranges {
+    is_share((targets.get(at) else 0) - range.low, rest, range.high - range.low, whole)
+  }
+}
+
+// `share` is less than 1 from `amount * width / whole`.
+spec fn is_share(share: Int, amount: Int, width: Int, whole: Int) -> Bool {
+  -whole < share * whole - amount * width < whole
+}
+
+// Reads from the targets which turbines run. One with no minimum counts as running even at 0, so it
+// can't be left out of the sharing.
+spec fn ranges_of(turbines: [Turbine], targets: [Int]) -> [Range] {
+  range_list(0, turbines.size).map(at => range_at(turbines[at], targets.get(at) else 0))
+}
+
+spec fn range_at(turbine: Turbine, target: Int) -> Range {
+  if turbine.minimum_kw <= target <= turbine.available_kw {
+    Range { low: turbine.minimum_kw, high: turbine.available_kw }
+  } else {
+    Range { low: 0, high: 0 }
+  }
+}
+
 // Returns a target for each turbine. Those that run give their minimums, and share the rest in
 // proportion to the widths of their ranges.
 pub fn targets(turbines: [Turbine], allowance: Int) -> List<Int> {
   proved require can_give(turbines, allowance, allowance)
   claim can_follow(turbines, result)
   claim result.sum() == allowance
+  claim share_by_range(turbines, result)
 
   ranges = choose_ranges(turbines, turbines.size, Totals.of([]), allowance, allowance)
   extras = split(allowance - combined(ranges).low, ranges.map(range => range.high - range.low))
-  List.filled_by(ranges.size, at => ranges[at].low + extras[at])
+  given = List.filled_by(ranges.size, at => ranges[at].low + extras[at])
+  prove given.sum() == allowance
+  prove ranges_of(turbines, given) == ranges
+  given
 }
 
 // The targets that a turbine may be given. A stopped turbine's range holds only 0.
@@ -54,7 +88,10 @@ fn choose_ranges(
   proved require count <= turbines.size and later.are_of(turbines[count..])
   proved require low <= high and can_give(turbines, low, high)
   claim result.size == count
-  claim every at, range in result { range == stopped or range == running(turbines[at]) }
+  claim every at, range in result {
+    range == running(turbines[at]) or (range == stopped and turbines[at].minimum_kw > 0)
+  }
+
   claim can_give(turbines[count..], low - most(result), high - least(result))
 
   all_running = turbines[..count].map(running)
@@ -76,6 +113,8 @@ fn split(amount: Int, widths: [Int]) -> List<Int> {
   proved require 0 <= amount <= widths.sum(), every width in widths { width >= 0 }
   claim result.size == widths.size and result.sum() == amount
   claim every at, share in result { 0 <= share <= widths[at] }
+  claim widths.sum() == 0
+    or every at, share in result { is_share(share, amount, widths[at], widths.sum()) }
 
   if amount == 0 { return List.filled(widths.size, 0) }
   whole = widths.sum()

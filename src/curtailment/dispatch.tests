@@ -71,3 +71,25 @@ test "the turbines that run are the first choice that works, in listed order" (
     expect targets(turbines, allowance).map(target => target > 0) == expected
   }
 }
+
+// Five of these are at most a terawatt.
+type LargeKw = Int where 0 <= it <= 100_000_000
+
+test "running turbines share in proportion to their ranges, at any size" (
+  minimums: [LargeKw; 5],
+  widths: [LargeKw; 5],
+  part: u16,
+) {
+  turbines = List.filled_by(5, at => turbine(minimums[at], minimums[at] + widths[at]))
+  whole = widths.sum(kw => Int(kw))
+  rest = whole * Int(part) / 65_535
+  given = targets(turbines, minimums.sum(kw => Int(kw)) + rest)
+  for at, width in widths {
+    extra = given[at] - minimums[at]
+    expect if whole == 0 {
+      extra == 0
+    } else {
+      rest * width / whole <= extra <= (rest * width).ceil_div(whole)
+    }
+  }
+}
