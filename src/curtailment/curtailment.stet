@@ -57,8 +57,8 @@ pub fn plan(scenario: Scenario) -> Plan fails Problem {
   // Each cable is reported, in order, with its limit and its true load.
   claim if succeeds { are_loads_of(result.cables, scenario, result.allowances()) }
 
-  // Each turbine is stopped or in its range and has the right status, the targets add up, running
-  // turbines share in proportion, and every cut names a cable.
+  // Each turbine is stopped or in its range, and has the right status. None stops needlessly, the
+  // rest share in proportion, their targets add up, and every cut names a cable.
   claim if succeeds {
     every at, farm in scenario.farms { result.farms[at].is_plan_for(farm) }
   }
@@ -95,6 +95,7 @@ pub spec fn FarmPlan.is_plan_for(self, farm: Farm) -> Bool {
   @name == farm.name
     and can_follow(farm.turbines, @targets())
     and @targets().sum() == @allowance_kw
+    and dispatch.stop_only_as_needed(farm.turbines, @targets())
     and dispatch.share_by_range(farm.turbines, @targets())
     and @full_kw == full_output(farm.turbines)
     and (@bottleneck is not none) == (@allowance_kw < @full_kw)

@@ -2,6 +2,25 @@
 import ./totals { Totals, can_give }
 import ./turbines { Turbine, can_follow }
 
+// A turbine that could run is stopped only if the allowance can't be met with it, given which of
+// the earlier ones run, and whatever the later ones do.
+pub spec fn stop_only_as_needed(turbines: [Turbine], targets: [Int]) -> Bool {
+  are_stops_needed(turbines, ranges_of(turbines, targets), targets.sum(), targets.sum())
+}
+
+// The same, for the first few turbines' ranges and any total from `low` to `high`.
+spec fn are_stops_needed(turbines: [Turbine], ranges: [Range], low: Int, high: Int) -> Bool {
+  ranges.size <= turbines.size and every at, range in ranges {
+    if range.high < turbines[at].minimum_kw <= turbines[at].available_kw {
+      not can_give(
+        turbines[at + 1..],
+        low - most(ranges[..at]) - turbines[at].available_kw,
+        high - least(ranges[..at]) - turbines[at].minimum_kw,
+      )
+    }
+  }
+}
+
 // Each running turbine gives its minimum, and a part of the rest of the allowance. That part is
 // less than a kilowatt from its exact share by the width of its range.
 pub spec fn share_by_range(turbines: [Turbine], targets: [Int]) -> Bool {
@@ -38,6 +57,7 @@ pub fn targets(turbines: [Turbine], allowance: Int) -> List<Int> {
   proved require can_give(turbines, allowance, allowance)
   claim can_follow(turbines, result)
   claim result.sum() == allowance
+  claim stop_only_as_needed(turbines, result)
   claim share_by_range(turbines, result)
 
   ranges = choose_ranges(turbines, turbines.size, Totals.of([]), allowance, allowance)
@@ -93,6 +113,7 @@ fn choose_ranges(
   }
 
   claim can_give(turbines[count..], low - most(result), high - least(result))
+  claim are_stops_needed(turbines, result, low, high)
 
   all_running = turbines[..count].map(running)
   by_all = combined(all_running)
