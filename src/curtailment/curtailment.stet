@@ -10,7 +10,7 @@ import ./ranks
 import ./rules { is_held_back, load, load_per_kw, units_per_kw }
 import ./scenario as input
 import ./totals { can_give }
-import ./turbines { any_cut_shows, can_follow, full_output }
+import ./turbines { any_cut_shows, can_follow, full_output, max_kw }
 
 pub type NinePlaces = input.NinePlaces
 
@@ -126,6 +126,7 @@ pub spec fn Status.describes(self, turbine: Turbine, target_kw: Int) -> Bool {
 }
 
 fn plan_farm(farm: Farm, allowance_kw: Int, bottleneck: Text?) -> FarmPlan {
+  proved require full_output(farm.turbines) <= max_kw
   proved require can_give(farm.turbines, allowance_kw, allowance_kw)
   proved require (bottleneck is not none) == (allowance_kw < full_output(farm.turbines))
   claim result.is_plan_for(farm)

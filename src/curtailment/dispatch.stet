@@ -1,6 +1,9 @@
 // Splits a farm's allowance among its turbines.
+
+must not panic
+
 import ./totals { Totals, can_give }
-import ./turbines { Turbine, can_follow }
+import ./turbines { Kilowatts, Turbine, can_follow, full_output, max_kw }
 
 // A turbine that could run is stopped only if the allowance can't be met with it, given which of
 // the earlier ones run, and whatever the later ones do.
@@ -53,8 +56,8 @@ spec fn range_at(turbine: Turbine, target: Int) -> Range {
 
 // Returns a target for each turbine. Those that run give their minimums, and share the rest in
 // proportion to the widths of their ranges.
-pub fn targets(turbines: [Turbine], allowance: Int) -> List<Int> {
-  proved require can_give(turbines, allowance, allowance)
+pub fn targets(turbines: [Turbine], allowance: Kilowatts) -> List<Int> {
+  proved require full_output(turbines) <= max_kw, can_give(turbines, allowance, allowance)
   claim can_follow(turbines, result)
   claim result.sum() == allowance
   claim stop_only_as_needed(turbines, result)
@@ -86,8 +89,10 @@ spec fn most(ranges: [Range]) -> Int { ranges.sum(range => range.high) }
 
 // What turbines in these ranges can give together.
 fn combined(ranges: [Range]) -> Range {
+  proved require most(ranges) <= max_kw
   claim result.low == least(ranges) and result.high == most(ranges)
 
+  prove least(ranges) <= most(ranges)
   Range { low: ranges.sum(range => range.low), high: ranges.sum(range => range.high) }
 }
 
@@ -104,10 +109,12 @@ fn choose_ranges(
   low: Int,
   high: Int,
 ) -> List<Range> {
-  decreases count
+  decreases max(count - 1, 0).bit_width()  // So the stack stays shallow.
+  proved require full_output(turbines) <= max_kw
+  proved require full_output(turbines) - max_kw <= low and high <= max_kw
   proved require count <= turbines.size and later.are_of(turbines[count..])
   proved require low <= high and can_give(turbines, low, high)
-  claim result.size == count
+  claim result.size == count and most(result) <= full_output(turbines[..count])
   claim every at, range in result {
     range == running(turbines[at]) or (range == stopped and turbines[at].minimum_kw > 0)
   }
@@ -118,7 +125,7 @@ fn choose_ranges(
   all_running = turbines[..count].map(running)
   by_all = combined(all_running)
   if later.has_between(low - by_all.high, high - by_all.low) { return all_running }
-  if count == 1 { return [stopped] }
+  if count <= 1 { return [stopped] }
 
   half = count / 2
   after_half = later.including_first(turbines[half..], count - half)
@@ -131,7 +138,7 @@ fn choose_ranges(
 
 // Splits `amount` in proportion to `widths`. What's rounded off one share is carried to the next.
 fn split(amount: Int, widths: [Int]) -> List<Int> {
-  proved require 0 <= amount <= widths.sum(), every width in widths { width >= 0 }
+  proved require 0 <= amount <= widths.sum() <= max_kw, every width in widths { width >= 0 }
   claim result.size == widths.size and result.sum() == amount
   claim every at, share in result { 0 <= share <= widths[at] }
   claim widths.sum() == 0

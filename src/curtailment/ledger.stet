@@ -44,6 +44,7 @@ pub type Ledger {
 data Headroom { cable: Text, kw: Int }
 
 pub fn Ledger.new(take scenario: Scenario) -> Ledger {
+  proved require scenario.is_valid()
   claim identical(result.scenario, old scenario)
   claim every allowance in result.allowances { allowance == 0 }
 

@@ -1,9 +1,9 @@
 // The totals that a group of turbines can give. Minimums leave gaps among them: two turbines that
 // each run from 800 to 1,000 kW can give 0, 800 to 1,000, or 1,600 to 2,000.
-import ./turbines { Turbine, can_follow, full_output }
+import ./turbines { Kilowatts, Turbine, can_follow, full_output, max_kw }
 
 // The totals from `low` to `high`, inclusive.
-data Span { low: Int, high: Int } where 0 <= low <= high
+data Span { low: Kilowatts, high: Kilowatts } where low <= high
 
 pub type Totals { spans: List<Span> }
   claim @spans.size > 0 and @spans[0].low == 0
@@ -72,6 +72,7 @@ pub spec fn Totals.are_of(self, turbines: [Turbine]) -> Bool {
 pub spec data Range { low: Int, high: Int }
 
 pub fn Totals.of(turbines: [Turbine]) -> Totals {
+  proved require full_output(turbines) <= max_kw
   claim result.are_of(turbines)
 
   Totals { spans: [Span { low: 0, high: 0 }] }.including_first(turbines, turbines.size)
@@ -80,16 +81,32 @@ pub fn Totals.of(turbines: [Turbine]) -> Totals {
 // Given the totals of the turbines after the first `count`, returns the totals of them all.
 pub fn Totals.including_first(self, turbines: [Turbine], count: Size) -> Totals {
   proved require count <= turbines.size and @are_of(turbines[count..])
+  proved require full_output(turbines) <= max_kw
   claim result.are_of(turbines)
 
   var totals = self
-  for at in reverse 0..count { totals = totals.including(turbines[at]) }
+  for at in reverse 0..count {
+    invariant totals.are_of(turbines[at..])
+
+    proof stay_within_full(totals, turbines[at + 1..])
+    prove full_output(turbines[at..]) <= full_output(turbines)
+    totals = totals.including(turbines[at])
+  }
 
   totals
 }
 
+proof fn stay_within_full(totals: Totals, turbines: [Turbine]) {
+  require totals.are_of(turbines)
+  claim every span in totals.spans { span.high <= full_output(turbines) } by {
+    prove totals.meet(span.high, span.high)
+    gives_up_to_full(turbines, span.high, span.high)
+  }
+}
+
 // The totals with one more turbine, which may run or be stopped.
 fn Totals.including(take self, turbine: Turbine) -> Totals {
+  proved require every span in @spans { span.high + turbine.full_kw() <= max_kw }
   claim every range: Range {
     if range.low <= range.high {
       result.meet(range.low, range.high)
@@ -167,7 +184,7 @@ fn add_span(edit spans: List<Span>, span: Span) {
 }
 
 // The largest total that's no more than `ceiling`.
-pub fn Totals.at_most(self, ceiling: Int) -> Int {
+pub fn Totals.at_most(self, ceiling: Int) -> Kilowatts {
   require ceiling >= 0
   claim 0 <= result <= ceiling and @meet(result, result)
   claim result == ceiling or not @meet(result + 1, ceiling)
