@@ -3,6 +3,8 @@
 
 pub module
 
+must not panic
+
 import json { Json }
 import ./dispatch
 import ./ledger { Ledger }
@@ -125,7 +127,7 @@ pub spec fn Status.describes(self, turbine: Turbine, target_kw: Int) -> Bool {
   }
 }
 
-fn plan_farm(farm: Farm, allowance_kw: Int, bottleneck: Text?) -> FarmPlan {
+fn plan_farm(farm: Farm, allowance_kw: Kilowatts, bottleneck: Text?) -> FarmPlan {
   proved require full_output(farm.turbines) <= max_kw
   proved require can_give(farm.turbines, allowance_kw, allowance_kw)
   proved require (bottleneck is not none) == (allowance_kw < full_output(farm.turbines))
@@ -136,7 +138,13 @@ fn plan_farm(farm: Farm, allowance_kw: Int, bottleneck: Text?) -> FarmPlan {
   proof any_cut_shows(farm.turbines, targets)
   planned =
     List.filled_by(targets.size, at => plan_turbine(farm.turbines[at], targets[at], bottleneck))
-  FarmPlan { name: farm.name, full_kw: farm.full_kw(), allowance_kw, bottleneck, turbines: planned }
+  FarmPlan {
+    name: farm.name,
+    full_kw: Int(farm.full_kw()),
+    allowance_kw,
+    bottleneck,
+    turbines: planned,
+  }
 }
 
 fn plan_turbine(turbine: Turbine, target_kw: Int, bottleneck: Text?) -> TurbinePlan {

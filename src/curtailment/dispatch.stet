@@ -1,7 +1,4 @@
 // Splits a farm's allowance among its turbines.
-
-must not panic
-
 import ./totals { Totals, can_give }
 import ./turbines { Kilowatts, Turbine, can_follow, full_output, max_kw }
 

@@ -4,7 +4,7 @@ import time
 import ./rules { after_raising, becomes_held_back, is_held_back, load, load_per_kw, units_per_kw }
 import ./scenario { Farm, Scenario }
 import ./totals { Totals, can_give, gives_up_to_full }
-import ./turbines { full_output }
+import ./turbines { Kilowatts, full_output }
 
 pub type Ledger {
   pub readonly scenario: Scenario,
@@ -17,6 +17,7 @@ pub type Ledger {
   // This has an entry for each cable, in billionths of a kilowatt.
   pub readonly room: Map<Text, Int>,
 }
+  claim @scenario.is_valid()
   claim @totals.size == @allowances.size == @bottlenecks.size == @scenario.farms.size
   claim every at, farm in @scenario.farms { @totals[at].are_of(farm.turbines) }
   claim every at, farm in @scenario.farms {
@@ -112,6 +113,7 @@ pub fn Ledger.offer(edit self, at: Int, share_kw: Int) {
 // Returns none if the farm loads no cable. Of cables that tie, it returns the farm's first.
 fn least_headroom(farm: Farm, room: Map<Text, Int>) -> Headroom? {
   proved require every _, left in room { left >= 0 }
+  proved require every cable, _ in farm.fractions { room.has(cable) }
   claim if result is some(least) {
     least.kw >= 0
       and room.has(least.cable)
@@ -146,7 +148,9 @@ fn least_headroom(farm: Farm, room: Map<Text, Int>) -> Headroom? {
   least
 }
 
-fn use_room(edit room: Map<Text, Int>, farm: Farm, extra_kw: Int) {
+fn use_room(edit room: Map<Text, Int>, farm: Farm, extra_kw: Kilowatts) {
+  proved require every _, left in room { left >= 0 }
+  proved require every cable, _ in farm.fractions { room.has(cable) }
   claim every cable: Text { room.has(cable) == (old room).has(cable) }
   claim every cable, left in room {
     left == (old room)[cable] - extra_kw * load_per_kw(farm, cable)

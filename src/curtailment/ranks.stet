@@ -11,9 +11,9 @@ const full_level = max_kw
 type Level = Int where 0 <= it <= full_level
 
 // A farm in a rank, and its position in the scenario.
-data Member { at: Int, full_kw: Int }
+data Member { at: Int, full_kw: Kilowatts }
 
-fn Member.share_kw(self, level: Level) -> Int { @full_kw * level / full_level }
+fn Member.share_kw(self, level: Level) -> Kilowatts { @full_kw * level / full_level }
 
 pub fn allocate(scenario: Scenario) -> Ledger {
   proved require scenario.is_valid()
@@ -41,6 +41,7 @@ pub fn allocate(scenario: Scenario) -> Ledger {
 }
 
 fn ranks_by_date(farms: [Farm]) -> Map<time.Date, List<Member>> {
+  proved require every farm in farms { full_output(farm.turbines) <= max_kw }
   claim every date, rank in result { is_rank_of(farms, rank, date) }
   claim every at, farm in farms {
     result.has(farm.connected) and result[farm.connected].any(member => member.at == at)
@@ -54,7 +55,7 @@ fn ranks_by_date(farms: [Farm]) -> Map<time.Date, List<Member>> {
         and ranks[farms[done].connected].any(member => member.at == done)
     }
 
-    ranks.get_or_insert(farm.connected, []).push(Member { at, full_kw: farm.full_kw() })
+    ranks.get_or_insert(farm.connected, []).push(Member { at, full_kw: Kilowatts(farm.full_kw()) })
   }
 
   ranks
@@ -119,6 +120,8 @@ data Step { at: Int, kw: Kilowatts, full_kw: Kilowatts }
 // The steps from the level below to this one. Large farms' percentages can differ by less than a
 // level, so they're compared exactly. The smallest goes first, or in a tie, the farm listed first.
 fn steps_to(level: Level, rank: [Member]) -> List<Step> {
+  proved require level > 0
+
   var steps = rank
     .filter(member => member.share_kw(level - 1) < member.share_kw(level))
     .map(member => Step { at: member.at, kw: member.share_kw(level), full_kw: member.full_kw })
@@ -128,6 +131,9 @@ fn steps_to(level: Level, rank: [Member]) -> List<Step> {
 
 // The lowest level that the cables have no room for, or none if they have room for full output.
 fn first_overload(ledger: Ledger, rank: [Member]) -> Level? {
+  proved require every member in rank { 0 <= member.at < ledger.scenario.farms.size }
+  claim if result is some(level) { level > 0 }
+
   rising = rank.filter(member => ledger.bottlenecks[member.at] is none)
   if has_room(ledger, rising, full_level) { return none }
 
@@ -142,12 +148,22 @@ fn first_overload(ledger: Ledger, rank: [Member]) -> Level? {
 
 // Whether all of these farms could rise to the level at once.
 fn has_room(ledger: Ledger, rising: [Member], level: Level) -> Bool {
+  proved require every member in rising { 0 <= member.at < ledger.scenario.farms.size }
+
   var needed = Map<Text, Int>()
   for member in rising {
+    invariant every cable, load in needed {
+      ledger.room.has(cable) and 0 <= load <= ledger.room[cable]
+    }
+
     extra_kw =
       ledger.totals[member.at].at_most(member.share_kw(level)) - ledger.allowances[member.at]
     if extra_kw <= 0 { continue }
     for cable, fraction in ledger.scenario.farms[member.at].fractions {
+      invariant every name, load in needed {
+        ledger.room.has(name) and 0 <= load <= ledger.room[name]
+      }
+
       edit load = needed.get_or_insert(cable, 0)
       load += extra_kw * fraction.units
       if load > ledger.room[cable] { return false }

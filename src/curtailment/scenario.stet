@@ -17,11 +17,12 @@ pub data Farm is Json {
   turbines: List<Turbine>,
 }
 
-// What the farm gives if no cable holds it back.
-pub fn Farm.full_kw(self) -> Int {
+// What the farm gives if no cable holds it back. Until the farm is checked, that may not fit an
+// Int.
+pub fn Farm.full_kw(self) -> i128 {
   claim result == full_output(@turbines)
 
-  @turbines.sum(turbine => Int(turbine.full_kw()))
+  @turbines.sum(turbine => i128(turbine.full_kw()))
 }
 
 pub type Problem =
