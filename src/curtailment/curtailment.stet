@@ -46,6 +46,7 @@ pub spec fn Plan.allowances(self) -> [Int] { @farms.map(farm => farm.allowance_k
 pub spec fn FarmPlan.targets(self) -> [Int] { @turbines.map(turbine => turbine.target_kw) }
 
 pub fn plan(scenario: Scenario) -> Plan fails Problem {
+  claim terminates
   claim succeeds == scenario.is_valid()
   claim if succeeds { result.farms.size == scenario.farms.size }
 

@@ -86,15 +86,19 @@ fn fill_rank(edit ledger: Ledger, rank: [Member], date: ProofOnly<time.Date>) {
   claim only_rank_changed(old ledger, ledger, date)
   claim every member in rank { ledger.is_settled(member.at) }
 
-  while first_overload(ledger, rank) is some(level) {
-    // Everyone gets the level that fits before anyone takes the last of the room. The steps then
-    // give at least one more farm a bottleneck, which is why the loop ends.
+  var reached: Level = 0
+  while first_overload(ledger, rank, reached) is some(level) {
+    decreases full_level - reached
+
+    // Everyone gets the level that fits before anyone takes the last of the room.
     offer_level(edit ledger, rank, level - 1, date)
     for step in steps_to(level, rank) {
       invariant only_rank_changed(old ledger, ledger, date)
 
       ledger.offer(step.at, step.kw)
     }
+
+    reached = level
   }
 
   offer_level(edit ledger, rank, full_level, date)
@@ -129,15 +133,15 @@ fn steps_to(level: Level, rank: [Member]) -> List<Step> {
   steps
 }
 
-// The lowest level that the cables have no room for, or none if they have room for full output.
-fn first_overload(ledger: Ledger, rank: [Member]) -> Level? {
+// The lowest level above `reached` that the cables have no room for, if there is one.
+fn first_overload(ledger: Ledger, rank: [Member], reached: Level) -> Level? {
   proved require every member in rank { 0 <= member.at < ledger.scenario.farms.size }
-  claim if result is some(level) { level > 0 }
+  claim if result is some(level) { level > reached }
 
   rising = rank.filter(member => ledger.bottlenecks[member.at] is none)
-  if has_room(ledger, rising, full_level) { return none }
+  if reached == full_level or has_room(ledger, rising, full_level) { return none }
 
-  var fits: Level = 0, overloads: Level = full_level
+  var fits: Level = reached, overloads: Level = full_level
   while overloads - fits > 1 {
     middle = (fits + overloads) / 2
     if has_room(ledger, rising, middle) { fits = middle } else { overloads = middle }
