@@ -3,7 +3,7 @@
 import time
 import ./rules { after_raising, becomes_held_back, is_held_back, load, load_per_kw, units_per_kw }
 import ./scenario { Farm, Scenario }
-import ./totals { Totals, can_give, gives_up_to_full }
+import ./totals { Totals, at_most_is_best, best_total, can_give, gives_up_to_full }
 import ./turbines { Kilowatts, full_output }
 
 pub type Ledger {
@@ -72,9 +72,30 @@ pub spec fn Ledger.is_settled(self, at: Int) -> Bool {
       or @allowances[at] == full_output(@scenario.farms[at].turbines))
 }
 
+// What the farm would gain from an offer of `share_kw`, if its cables had room.
+pub spec fn Ledger.gain_kw(self, at: Int, share_kw: Int) -> Int {
+  claim result >= 0
+
+  farm = @scenario.farms.get(at) else return 0
+  if @bottlenecks[at] is not none { return 0 }
+  max(best_total(farm.turbines, share_kw) - @allowances[at], 0)
+}
+
+// The load that such a gain would add to a cable.
+pub spec fn Ledger.added_load(self, at: Int, share_kw: Int, cable: Text) -> Int {
+  claim result >= 0
+
+  farm = @scenario.farms.get(at) else return 0
+  @gain_kw(at, share_kw) * load_per_kw(farm, cable)
+}
+
+pub spec fn Ledger.has_room_for(self, at: Int, share_kw: Int) -> Bool {
+  every cable, room in @room { @added_load(at, share_kw, cable) <= room }
+}
+
 // Raises a farm's allowance as near to `share_kw` as its turbines and cables permit. If a cable
 // keeps it lower, that cable becomes its bottleneck, and it rises no further.
-pub fn Ledger.offer(edit self, at: Int, share_kw: Int) {
+pub fn Ledger.offer(edit self, at: Int, share_kw: Kilowatts) {
   proved require 0 <= at < @scenario.farms.size and @is_turn_of(@scenario.farms[at].connected)
   claim identical(@scenario, old @scenario)
   claim every other in 0..@allowances.size {
@@ -84,10 +105,17 @@ pub fn Ledger.offer(edit self, at: Int, share_kw: Int) {
   }
 
   claim if share_kw == full_output(@scenario.farms[at].turbines) { @is_settled(at) }
+  claim (old @allowances)[at] <= @allowances[at] <= max((old @allowances)[at], share_kw)
+  claim @gain_kw(at, share_kw) == 0
+  claim if (old self).has_room_for(at, share_kw) { @bottlenecks == old @bottlenecks }
+  claim every cable, room in @room {
+    room >= (old @room)[cable] - (old self).added_load(at, share_kw, cable)
+  }
 
   farm = @scenario.farms[at]
   allowance = @allowances[at]
   proof gives_up_to_full(farm.turbines, allowance, allowance)
+  proof at_most_is_best(@totals[at], farm.turbines, share_kw)
   if @bottlenecks[at] is not none or share_kw <= allowance { return }
 
   var raised = @totals[at].at_most(share_kw)

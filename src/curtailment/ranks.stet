@@ -3,7 +3,9 @@
 // spared.
 import time
 import ./ledger { Ledger }
+import ./rules { load_per_kw }
 import ./scenario { Farm, Scenario }
+import ./totals { at_most_is_best }
 import ./turbines { Kilowatts, full_output, max_kw }
 
 // A level is a share of a farm's full output, in steps so fine that none adds more than a kilowatt.
@@ -104,17 +106,54 @@ fn fill_rank(edit ledger: Ledger, rank: [Member], date: ProofOnly<time.Date>) {
   offer_level(edit ledger, rank, full_level, date)
 }
 
+// The load that the members would add to a cable by rising to the level.
+spec fn added_load(ledger: Ledger, rank: [Member], level: Level, cable: Text) -> Int {
+  claim result >= 0
+
+  rank.sum(member => ledger.added_load(member.at, member.share_kw(level), cable))
+}
+
+spec fn level_fits(ledger: Ledger, rank: [Member], level: Level) -> Bool {
+  every cable, room in ledger.room { added_load(ledger, rank, level, cable) <= room }
+}
+
 fn offer_level(edit ledger: Ledger, rank: [Member], level: Level, date: ProofOnly<time.Date>) {
   proved require is_rank_of(ledger.scenario.farms, rank, date), ledger.is_turn_of(date)
   claim only_rank_changed(old ledger, ledger, date)
+  claim if level_fits(old ledger, rank, level) { ledger.bottlenecks == old ledger.bottlenecks }
   claim if level == full_level {
     every member in rank { ledger.is_settled(member.at) }
   }
 
-  for member in rank {
+  for done, member in rank {
     invariant only_rank_changed(old ledger, ledger, date)
+    invariant every at, allowance in ledger.allowances { allowance >= (old ledger).allowances[at] }
+    invariant if level_fits(old ledger, rank, level) {
+      ledger.bottlenecks == old ledger.bottlenecks and every cable, room in ledger.room {
+        added_load(old ledger, rank[done..], level, cable) <= room
+      }
+    }
 
-    ledger.offer(member.at, member.share_kw(level))
+    share_kw = member.share_kw(level)
+    prove every cable: Text {
+      added_load(old ledger, rank[done..], level, cable)
+        == (old ledger).added_load(member.at, share_kw, cable)
+          + added_load(old ledger, rank[done + 1..], level, cable)
+    }
+
+    prove if level_fits(old ledger, rank, level) {
+      ledger.gain_kw(member.at, share_kw) <= (old ledger).gain_kw(member.at, share_kw)
+    }
+
+    prove if level_fits(old ledger, rank, level) {
+      every cable: Text {
+        ledger.added_load(member.at, share_kw, cable)
+          <= (old ledger).added_load(member.at, share_kw, cable)
+      }
+    }
+
+    prove if level_fits(old ledger, rank, level) { ledger.has_room_for(member.at, share_kw) }
+    ledger.offer(member.at, share_kw)
   }
 }
 
@@ -152,20 +191,36 @@ fn first_overload(ledger: Ledger, rank: [Member], reached: Level) -> Level? {
 
 // Whether all of these farms could rise to the level at once.
 fn has_room(ledger: Ledger, rising: [Member], level: Level) -> Bool {
-  proved require every member in rising { 0 <= member.at < ledger.scenario.farms.size }
+  proved require every member in rising {
+    0 <= member.at < ledger.scenario.farms.size and ledger.bottlenecks[member.at] is none
+  }
+
+  claim if result { level_fits(ledger, rising, level) }
 
   var needed = Map<Text, Int>()
-  for member in rising {
-    invariant every cable, load in needed {
-      ledger.room.has(cable) and 0 <= load <= ledger.room[cable]
+  for done, member in rising {
+    invariant every cable, room in ledger.room {
+      (needed.get(cable) else 0) == added_load(ledger, rising[..done], level, cable) <= room
     }
 
-    extra_kw =
-      ledger.totals[member.at].at_most(member.share_kw(level)) - ledger.allowances[member.at]
+    farm = ledger.scenario.farms[member.at]
+    share_kw = member.share_kw(level)
+    extra_kw = ledger.totals[member.at].at_most(share_kw) - ledger.allowances[member.at]
+    proof at_most_is_best(ledger.totals[member.at], farm.turbines, share_kw)
+    prove max(extra_kw, 0) == ledger.gain_kw(member.at, share_kw)
+    prove every cable: Text {
+      added_load(ledger, rising[..done + 1], level, cable)
+        == added_load(ledger, rising[..done], level, cable)
+          + max(extra_kw, 0) * load_per_kw(farm, cable)
+    }
+
     if extra_kw <= 0 { continue }
-    for cable, fraction in ledger.scenario.farms[member.at].fractions {
-      invariant every name, load in needed {
-        ledger.room.has(name) and 0 <= load <= ledger.room[name]
+    for cable, fraction in farm.fractions {
+      invariant every name, room in ledger.room {
+        (needed.get(name) else 0)
+          == added_load(ledger, rising[..done], level, name)
+            + (if _rest.has(name) { 0 } else { extra_kw * load_per_kw(farm, name) })
+          <= room
       }
 
       edit load = needed.get_or_insert(cable, 0)

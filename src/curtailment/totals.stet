@@ -56,6 +56,15 @@ pub proof fn gives_up_to_full(turbines: [Turbine], low: Int, high: Int) {
   }
 }
 
+// The most that the turbines can give without going over `ceiling`.
+pub spec fn best_total(turbines: [Turbine], ceiling: Int) -> Int {
+  claim result == 0 or (0 < result <= ceiling and can_give(turbines, result, result))
+  claim every kw in result + 1..ceiling + 1 { not can_give(turbines, kw, kw) }
+
+  if ceiling <= 0 { return 0 }
+  if can_give(turbines, ceiling, ceiling) { ceiling } else { best_total(turbines, ceiling - 1) }
+}
+
 // One of the totals is from `low` to `high`.
 pub spec fn Totals.meet(self, low: Int, high: Int) -> Bool { overlap(@spans, low, high) }
 
@@ -191,6 +200,16 @@ pub fn Totals.at_most(self, ceiling: Int) -> Kilowatts {
 
   after = @spans.partition_point(span => span.low <= ceiling)
   min(@spans[after - 1].high, ceiling)
+}
+
+pub proof fn at_most_is_best(totals: Totals, turbines: [Turbine], ceiling: Kilowatts) {
+  require totals.are_of(turbines)
+  claim totals.at_most(ceiling) == best_total(turbines, ceiling)
+
+  found = totals.at_most(ceiling)
+  best = best_total(turbines, ceiling)
+  prove can_give(turbines, found, found)
+  prove best == 0 or totals.meet(best, best)
 }
 
 pub fn Totals.has_between(self, low: Int, high: Int) -> Bool {
