@@ -1,6 +1,7 @@
 // Keeps each farm's allowance, and the room that's left on each cable. Allowances start at 0 and
 // only rise, and `offer` is the only way to raise one.
 import time
+import ./fairness { gets_fair_share, has_fair_share, is_next, stays_fair }
 import ./rules { after_raising, becomes_held_back, is_held_back, load, load_per_kw, units_per_kw }
 import ./scenario { Farm, Scenario }
 import ./totals { Totals, at_most_is_best, best_total, can_give, gives_up_to_full }
@@ -93,6 +94,18 @@ pub spec fn Ledger.has_room_for(self, at: Int, share_kw: Int) -> Bool {
   every cable, room in @room { @added_load(at, share_kw, cable) <= room }
 }
 
+// An offer of `share_kw` would be the farm's next step, and no other farm has gone ahead of it.
+pub spec fn Ledger.is_next_step(self, at: Int, share_kw: Int) -> Bool {
+  @gain_kw(at, share_kw - 1) == 0 and is_next(@scenario.farms, @allowances, at, share_kw)
+}
+
+// Each farm that has a bottleneck has its fair share of that cable.
+pub spec fn Ledger.is_fair(self) -> Bool {
+  every at, bottleneck in @bottlenecks {
+    if bottleneck is some(cable) { has_fair_share(@scenario, @allowances, at, cable) }
+  }
+}
+
 // Raises a farm's allowance as near to `share_kw` as its turbines and cables permit. If a cable
 // keeps it lower, that cable becomes its bottleneck, and it rises no further.
 pub fn Ledger.offer(edit self, at: Int, share_kw: Kilowatts) {
@@ -107,6 +120,11 @@ pub fn Ledger.offer(edit self, at: Int, share_kw: Kilowatts) {
   claim if share_kw == full_output(@scenario.farms[at].turbines) { @is_settled(at) }
   claim (old @allowances)[at] <= @allowances[at] <= max((old @allowances)[at], share_kw)
   claim @gain_kw(at, share_kw) == 0
+  claim if (old self).is_fair()
+      and ((old self).has_room_for(at, share_kw) or (old self).is_next_step(at, share_kw)) {
+    @is_fair()
+  }
+
   claim if (old self).has_room_for(at, share_kw) { @bottlenecks == old @bottlenecks }
   claim every cable, room in @room {
     room >= (old @room)[cable] - (old self).added_load(at, share_kw, cable)
@@ -123,6 +141,19 @@ pub fn Ledger.offer(edit self, at: Int, share_kw: Kilowatts) {
   proof gives_up_to_full(farm.turbines, raised + 1, share_kw)
   least = least_headroom(farm, @room)
   if least is some(headroom) and raised - allowance > headroom.kw {
+    prove not (old self).has_room_for(at, share_kw) by {
+      mul_monotonic(headroom.kw + 1, raised - allowance, load_per_kw(farm, headroom.cable))
+      prove (old self).added_load(at, share_kw, headroom.cable) > @room[headroom.cable]
+    }
+
+    prove if (old self).is_next_step(at, share_kw) {
+      has_fair_share(@scenario, @allowances, at, headroom.cable)
+    } by {
+      prove raised == share_kw
+      mul_monotonic(headroom.kw + 1, raised - allowance, load_per_kw(farm, headroom.cable))
+      gets_fair_share(@scenario, @allowances, at, headroom.cable, share_kw)
+    }
+
     raised = @totals[at].at_most(allowance + headroom.kw)
     @bottlenecks[at] = headroom.cable
   }
@@ -131,6 +162,14 @@ pub fn Ledger.offer(edit self, at: Int, share_kw: Kilowatts) {
   use_room(edit @room, farm, raised - allowance)
 
   proof after_raising(@scenario, old @allowances, @allowances, at)
+  prove every other: Int, cable: Text {
+    if has_fair_share(@scenario, old @allowances, other, cable) {
+      has_fair_share(@scenario, @allowances, other, cable)
+    }
+  } by {
+    stays_fair(@scenario, old @allowances, @allowances, other, cable)
+  }
+
   prove if @bottlenecks[at] is some(cable) { is_held_back(@scenario, @allowances, at, cable) } by {
     if least is some(headroom) {
       becomes_held_back(@scenario, @allowances, at, headroom.cable, allowance + headroom.kw)

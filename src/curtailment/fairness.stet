@@ -1,0 +1,170 @@
+// What it means for farms of one rank to share a cut in proportion. Minimums and other cables keep
+// their percentages from being equal, so the rule says which farm may be cut for which.
+import ./rules { load, load_per_kw, units_per_kw }
+import ./scenario { Farm, Scenario }
+import ./totals { can_give, gives_the_sum }
+import ./turbines { can_follow, full_output }
+
+// Any targets that gave the farm more would overload the cable, even if every other farm gave up
+// all of its allowance that doesn't come before those targets.
+pub spec fn has_fair_share(scenario: Scenario, allowances: [Int], at: Int, cable: Text) -> Bool {
+  farm = scenario.farms.get(at) else return false
+  allowance = allowances.get(at) else return false
+  limit_kw = scenario.cable_limits_kw.get(cable) else return false
+  every targets: List<Int> {
+    if can_follow(farm.turbines, targets) and targets.sum() > allowance {
+      load_making_way(scenario.farms, allowances, at, targets.sum(), cable)
+        > limit_kw * units_per_kw
+    }
+  }
+}
+
+// One farm's output comes before another's if the farm is older. Within a rank, the smaller
+// percentage of full output comes first, and if those are equal, the farm that's listed first.
+pub spec fn comes_before(farms: [Farm], at: Int, kw: Int, other: Int, other_kw: Int) -> Bool {
+  farm = farms.get(at) else return false
+  other_farm = farms.get(other) else return false
+  if farm.connected != other_farm.connected { return farm.connected < other_farm.connected }
+  mine = kw * full_output(other_farm.turbines)
+  theirs = other_kw * full_output(farm.turbines)
+  mine < theirs or (mine == theirs and at < other)
+}
+
+// The load if farm `at` gave `wanted_kw`, and the others kept only what comes before that.
+spec fn load_making_way(
+  farms: [Farm],
+  allowances: [Int],
+  at: Int,
+  wanted_kw: Int,
+  cable: Text,
+) -> Int {
+  range_list(0, farms.size).sum(other => {
+    kw = if other == at {
+      wanted_kw
+    } else {
+      kept_kw(farms, other, allowances.get(other) else 0, at, wanted_kw)
+    }
+
+    kw * load_per_kw(farms[other], cable)
+  })
+}
+
+// The most, up to `kw`, that farm `other` can give and that comes before `wanted_kw` for farm `at`.
+spec fn kept_kw(farms: [Farm], other: Int, kw: Int, at: Int, wanted_kw: Int) -> Int {
+  claim 0 <= result <= max(kw, 0)
+
+  farm = farms.get(other) else return 0
+  if kw <= 0 { return 0 }
+  if can_give(farm.turbines, kw, kw) and comes_before(farms, other, kw, at, wanted_kw) { return kw }
+  kept_kw(farms, other, kw - 1, at, wanted_kw)
+}
+
+// All that the other farms have been given comes before `kw` for this one.
+pub spec fn is_next(farms: [Farm], allowances: [Int], at: Int, kw: Int) -> Bool {
+  every other, allowance in allowances {
+    other == at or allowance == 0 or comes_before(farms, other, allowance, at, kw)
+  }
+}
+
+// A farm has its fair share if its next total is next in line, and the cable has no room for it.
+pub proof fn gets_fair_share(
+  scenario: Scenario,
+  allowances: [Int],
+  at: Int,
+  cable: Text,
+  next_kw: Int,
+) {
+  require 0 <= at < allowances.size, allowances.size == scenario.farms.size
+  require every other, kw in allowances {
+    kw >= 0 and can_give(scenario.farms[other].turbines, kw, kw)
+  }
+
+  require every kw in allowances[at] + 1..next_kw {
+    not can_give(scenario.farms[at].turbines, kw, kw)
+  }
+
+  require is_next(scenario.farms, allowances, at, next_kw), scenario.cable_limits_kw.has(cable)
+  require load(scenario.farms, allowances, cable)
+      + (next_kw - allowances[at]) * load_per_kw(scenario.farms[at], cable)
+    > scenario.cable_limits_kw[cable] * units_per_kw
+  claim has_fair_share(scenario, allowances, at, cable)
+
+  farms = scenario.farms
+  prove every targets: List<Int> {
+    if can_follow(farms[at].turbines, targets) and targets.sum() > allowances[at] {
+      load_making_way(farms, allowances, at, targets.sum(), cable)
+        > scenario.cable_limits_kw[cable] * units_per_kw
+    }
+  } by {
+    gives_the_sum(farms[at].turbines, targets, targets.sum(), targets.sum())
+    prove targets.sum() >= next_kw
+    nobody_makes_way(farms, allowances, at, cable, next_kw, targets.sum())
+    mul_monotonic(next_kw, targets.sum(), load_per_kw(farms[at], cable))
+  }
+}
+
+// If a farm is next in line, the others keep all that they have, however much more it wants.
+proof fn nobody_makes_way(
+  farms: [Farm],
+  allowances: [Int],
+  at: Int,
+  cable: Text,
+  next_kw: Int,
+  wanted_kw: Int,
+) {
+  require 0 <= at < allowances.size, allowances.size == farms.size
+  require every other, kw in allowances { kw >= 0 and can_give(farms[other].turbines, kw, kw) }
+  require is_next(farms, allowances, at, next_kw), next_kw <= wanted_kw
+  claim load_making_way(farms, allowances, at, wanted_kw, cable)
+    == load(farms, allowances, cable) + (wanted_kw - allowances[at]) * load_per_kw(farms[at], cable)
+
+  prove every other, kw in allowances {
+    other == at or kept_kw(farms, other, kw, at, wanted_kw) == kw
+  } by {
+    mul_monotonic(next_kw, wanted_kw, full_output(farms[other].turbines))
+  }
+
+  sum_differs_at(
+    range_list(0, farms.size),
+    at,
+    other => {
+      kw = if other == at {
+        wanted_kw
+      } else {
+        kept_kw(farms, other, allowances.get(other) else 0, at, wanted_kw)
+      }
+
+      kw * load_per_kw(farms[other], cable)
+    },
+    other => (allowances.get(other) else 0) * load_per_kw(farms[other], cable),
+  )
+}
+
+// A farm that has its fair share still has it after any allowances rise.
+pub proof fn stays_fair(scenario: Scenario, before: [Int], after: [Int], at: Int, cable: Text) {
+  require before.size == after.size == scenario.farms.size
+  require every other, kw in before { kw <= after[other] }
+  require has_fair_share(scenario, before, at, cable)
+  claim has_fair_share(scenario, after, at, cable)
+
+  farms = scenario.farms
+  prove every targets: List<Int> {
+    load_making_way(farms, before, at, targets.sum(), cable)
+      <= load_making_way(farms, after, at, targets.sum(), cable)
+  } by {
+    prove every other in 0..farms.size {
+      kept_kw(farms, other, before[other], at, targets.sum())
+        <= kept_kw(farms, other, after[other], at, targets.sum())
+    } by {
+      keeps_no_less(farms, other, before[other], after[other], at, targets.sum())
+    }
+  }
+}
+
+proof fn keeps_no_less(farms: [Farm], other: Int, kw: Int, more_kw: Int, at: Int, wanted_kw: Int) {
+  decreases more_kw - kw
+  require kw <= more_kw
+  claim kept_kw(farms, other, kw, at, wanted_kw) <= kept_kw(farms, other, more_kw, at, wanted_kw)
+
+  if kw < more_kw { keeps_no_less(farms, other, kw, more_kw - 1, at, wanted_kw) }
+}
