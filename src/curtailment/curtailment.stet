@@ -7,6 +7,7 @@ must not panic
 
 import json { Json }
 import ./dispatch
+import ./fairness { has_fair_share }
 import ./ledger { Ledger }
 import ./ranks
 import ./rules { is_held_back, load, load_per_kw, units_per_kw }
@@ -73,6 +74,14 @@ pub fn plan(scenario: Scenario) -> Plan fails Problem {
         load_per_kw(scenario.farms[at], cable) > 0
           and is_held_back(scenario, result.allowances(), at, cable)
       }
+    }
+  }
+
+  // Nor would it have room if the farms of its rank gave up all that they have beyond the
+  // percentage that it would reach. Only those that are listed before it may equal that percentage.
+  claim if succeeds {
+    every at, farm in result.farms {
+      if farm.bottleneck is some(cable) { has_fair_share(scenario, result.allowances(), at, cable) }
     }
   }
 

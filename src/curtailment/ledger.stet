@@ -49,6 +49,7 @@ pub fn Ledger.new(take scenario: Scenario) -> Ledger {
   proved require scenario.is_valid()
   claim identical(result.scenario, old scenario)
   claim every allowance in result.allowances { allowance == 0 }
+  claim result.is_fair()
 
   var room = Map<Text, Int>()
   for cable, limit_kw in scenario.cable_limits_kw { room[cable] = limit_kw * units_per_kw }
@@ -82,7 +83,12 @@ pub spec fn Ledger.gain_kw(self, at: Int, share_kw: Int) -> Int {
   max(best_total(farm.turbines, share_kw) - @allowances[at], 0)
 }
 
-// The load that such a gain would add to a cable.
+// The farm has no more than `share_kw`, and would gain nothing from being offered it.
+pub spec fn Ledger.has_taken(self, at: Int, share_kw: Int) -> Bool {
+  0 <= at < @allowances.size and @allowances[at] <= share_kw and @gain_kw(at, share_kw) == 0
+}
+
+// The load that the farm's gain would add to a cable.
 pub spec fn Ledger.added_load(self, at: Int, share_kw: Int, cable: Text) -> Int {
   claim result >= 0
 

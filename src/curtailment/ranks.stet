@@ -1,7 +1,11 @@
 // Hands out the cables' room, oldest connection first. That leaves the cuts to the newest, and
 // unlike cutting for one cable after another, it never cuts a farm that a later cut would have
 // spared.
+
+part proofs/ranks
+
 import time
+import ./fairness { comes_before, is_next }
 import ./ledger { Ledger }
 import ./rules { load_per_kw }
 import ./scenario { Farm, Scenario }
@@ -17,10 +21,23 @@ data Member { at: Int, full_kw: Kilowatts }
 
 fn Member.share_kw(self, level: Level) -> Kilowatts { @full_kw * level / full_level }
 
+fn Member.rises_at(self, level: Level) -> Bool {
+  level > 0 and @share_kw(level - 1) < @share_kw(level)
+}
+
+// Large farms' percentages can differ by less than a level, so they're compared exactly. The
+// smaller goes first, or if they're equal, the farm that's listed first.
+fn Member.goes_before(self, other: Member, level: Level) -> Bool {
+  mine = @share_kw(level) * other.full_kw
+  theirs = other.share_kw(level) * @full_kw
+  if mine == theirs { @at < other.at } else { mine < theirs }
+}
+
 pub fn allocate(scenario: Scenario) -> Ledger {
   proved require scenario.is_valid()
   claim identical(result.scenario, scenario)
   claim every at in 0..scenario.farms.size { result.is_settled(at) }
+  claim result.is_fair()
 
   farms = scenario.farms
   ranks = ranks_by_date(farms)
@@ -28,6 +45,7 @@ pub fn allocate(scenario: Scenario) -> Ledger {
   prove every farm in farms { dates.has(farm.connected) }
   var ledger = Ledger.new(scenario)
   for done, date in dates {
+    invariant ledger.is_fair()
     invariant every at, farm in farms {
       if dates[..done].has(farm.connected) {
         ledger.is_settled(at)
@@ -36,6 +54,7 @@ pub fn allocate(scenario: Scenario) -> Ledger {
       }
     }
 
+    prove not dates[..done].has(date)
     fill_rank(edit ledger, ranks[date], proof_only(date))
   }
 
@@ -81,28 +100,42 @@ spec fn only_rank_changed(before: Ledger, after: Ledger, date: time.Date) -> Boo
   }
 }
 
+// The rank has all the farms that were connected on `date`, and it's their turn in a fair ledger.
+spec fn can_rise(ledger: Ledger, rank: [Member], date: time.Date) -> Bool {
+  is_rank_of(ledger.scenario.farms, rank, date)
+    and ledger.is_turn_of(date)
+    and ledger.is_fair()
+    and every at, farm in ledger.scenario.farms {
+      farm.connected != date or rank.any(member => member.at == at)
+    }
+}
+
+// No member is above the level, and each is as near to it as its turbines and bottleneck permit.
+spec fn is_at_level(ledger: Ledger, rank: [Member], level: Level) -> Bool {
+  every member in rank { ledger.has_taken(member.at, member.share_kw(level)) }
+}
+
 // Raises the rank's farms together. Each time that a cable fills, the farms that it holds back stay
 // where they are, and the others go on.
 fn fill_rank(edit ledger: Ledger, rank: [Member], date: ProofOnly<time.Date>) {
-  proved require is_rank_of(ledger.scenario.farms, rank, date), ledger.is_turn_of(date)
-  claim only_rank_changed(old ledger, ledger, date)
+  proved require can_rise(ledger, rank, date), is_at_level(ledger, rank, 0)
+  claim only_rank_changed(old ledger, ledger, date) and ledger.is_fair()
   claim every member in rank { ledger.is_settled(member.at) }
 
   var reached: Level = 0
   while first_overload(ledger, rank, reached) is some(level) {
     decreases full_level - reached
+    invariant only_rank_changed(old ledger, ledger, date)
+    invariant ledger.is_fair() and is_at_level(ledger, rank, reached)
 
     // Everyone gets the level that fits before anyone takes the last of the room.
+    proof shares_rise(rank, reached, level - 1)
     offer_level(edit ledger, rank, level - 1, date)
-    for step in steps_to(level, rank) {
-      invariant only_rank_changed(old ledger, ledger, date)
-
-      ledger.offer(step.at, step.kw)
-    }
-
+    offer_in_turn(edit ledger, rank, level, date)
     reached = level
   }
 
+  proof shares_rise(rank, reached, full_level)
   offer_level(edit ledger, rank, full_level, date)
 }
 
@@ -117,21 +150,27 @@ spec fn level_fits(ledger: Ledger, rank: [Member], level: Level) -> Bool {
   every cable, room in ledger.room { added_load(ledger, rank, level, cable) <= room }
 }
 
+// Raises the rank to a level that the cables have room for, so the order makes no difference.
 fn offer_level(edit ledger: Ledger, rank: [Member], level: Level, date: ProofOnly<time.Date>) {
-  proved require is_rank_of(ledger.scenario.farms, rank, date), ledger.is_turn_of(date)
+  proved require can_rise(ledger, rank, date), level_fits(ledger, rank, level)
+  proved require every member in rank { ledger.allowances[member.at] <= member.share_kw(level) }
   claim only_rank_changed(old ledger, ledger, date)
-  claim if level_fits(old ledger, rank, level) { ledger.bottlenecks == old ledger.bottlenecks }
+  claim ledger.bottlenecks == old ledger.bottlenecks
+  claim ledger.is_fair() and is_at_level(ledger, rank, level)
   claim if level == full_level {
     every member in rank { ledger.is_settled(member.at) }
   }
 
   for done, member in rank {
     invariant only_rank_changed(old ledger, ledger, date)
-    invariant every at, allowance in ledger.allowances { allowance >= (old ledger).allowances[at] }
-    invariant if level_fits(old ledger, rank, level) {
-      ledger.bottlenecks == old ledger.bottlenecks and every cable, room in ledger.room {
-        added_load(old ledger, rank[done..], level, cable) <= room
-      }
+    invariant ledger.bottlenecks == old ledger.bottlenecks
+    invariant ledger.is_fair() and is_at_level(ledger, rank[..done], level)
+    invariant every other in rank {
+      (old ledger).allowances[other.at] <= ledger.allowances[other.at] <= other.share_kw(level)
+    }
+
+    invariant every cable, room in ledger.room {
+      added_load(old ledger, rank[done..], level, cable) <= room
     }
 
     share_kw = member.share_kw(level)
@@ -141,47 +180,85 @@ fn offer_level(edit ledger: Ledger, rank: [Member], level: Level, date: ProofOnl
           + added_load(old ledger, rank[done + 1..], level, cable)
     }
 
-    prove if level_fits(old ledger, rank, level) {
-      ledger.gain_kw(member.at, share_kw) <= (old ledger).gain_kw(member.at, share_kw)
+    prove ledger.gain_kw(member.at, share_kw) <= (old ledger).gain_kw(member.at, share_kw)
+    prove every cable: Text {
+      ledger.added_load(member.at, share_kw, cable)
+        <= (old ledger).added_load(member.at, share_kw, cable)
     }
 
-    prove if level_fits(old ledger, rank, level) {
-      every cable: Text {
-        ledger.added_load(member.at, share_kw, cable)
-          <= (old ledger).added_load(member.at, share_kw, cable)
-      }
-    }
-
-    prove if level_fits(old ledger, rank, level) { ledger.has_room_for(member.at, share_kw) }
+    prove ledger.has_room_for(member.at, share_kw)
     ledger.offer(member.at, share_kw)
   }
 }
 
-// A farm's rise by one kilowatt, to `kw` out of `full_kw`.
-data Step { at: Int, kw: Kilowatts, full_kw: Kilowatts }
+// Offers the rank one more level, which the cables may not have room for.
+fn offer_in_turn(edit ledger: Ledger, rank: [Member], level: Level, date: ProofOnly<time.Date>) {
+  proved require can_rise(ledger, rank, date), level > 0, is_at_level(ledger, rank, level - 1)
+  claim only_rank_changed(old ledger, ledger, date)
+  claim ledger.is_fair() and is_at_level(ledger, rank, level)
 
-// The steps from the level below to this one. Large farms' percentages can differ by less than a
-// level, so they're compared exactly. The smallest goes first, or in a tie, the farm listed first.
-fn steps_to(level: Level, rank: [Member]) -> List<Step> {
-  proved require level > 0
+  queue = queue_for(level, rank)
+  prove every member in queue { ledger.is_next_step(member.at, member.share_kw(level)) } by {
+    starts_as_next(ledger, rank, member, level, date)
+  }
 
-  var steps = rank
-    .filter(member => member.share_kw(level - 1) < member.share_kw(level))
-    .map(member => Step { at: member.at, kw: member.share_kw(level), full_kw: member.full_kw })
-  steps.sort_with((a, b) => (a.kw * b.full_kw, a.at) < (b.kw * a.full_kw, b.at))
-  steps
+  for done, member in queue {
+    invariant only_rank_changed(old ledger, ledger, date)
+    invariant ledger.is_fair() and is_at_level(ledger, queue[..done], level)
+    invariant every other in rank {
+      other.rises_at(level) or ledger.has_taken(other.at, other.share_kw(level))
+    }
+
+    invariant every later in done..queue.size {
+      ledger.allowances[queue[later].at] <= queue[later].share_kw(level)
+        and ledger.is_next_step(queue[later].at, queue[later].share_kw(level))
+    }
+
+    spec before = ledger
+    ledger.offer(member.at, member.share_kw(level))
+    prove every later in done + 1..queue.size {
+      ledger.is_next_step(queue[later].at, queue[later].share_kw(level))
+    } by {
+      stays_next(before, ledger, member, queue[later], level, date)
+    }
+  }
+}
+
+// The members whose shares rise at this level, in the order in which they may take the room.
+fn queue_for(level: Level, rank: [Member]) -> List<Member> {
+  claim every member in result { rank.has(member) and member.rises_at(level) }
+  claim every member in rank { result.has(member) or not member.rises_at(level) }
+  claim every j in 0..result.size {
+    every i in 0..j { not result[j].goes_before(result[i], level) }
+  }
+
+  var queue = rank.filter(member => member.rises_at(level))
+  proof can_be_sorted(queue, level)
+  queue.sort_with((a, b) => a.goes_before(b, level))
+  queue
 }
 
 // The lowest level above `reached` that the cables have no room for, if there is one.
 fn first_overload(ledger: Ledger, rank: [Member], reached: Level) -> Level? {
-  proved require every member in rank { 0 <= member.at < ledger.scenario.farms.size }
-  claim if result is some(level) { level > reached }
+  proved require is_at_level(ledger, rank, reached)
+  claim if result is some(level) {
+    level > reached and level_fits(ledger, rank, level - 1)
+  } else {
+    level_fits(ledger, rank, full_level)
+  }
 
   rising = rank.filter(member => ledger.bottlenecks[member.at] is none)
+  prove every level: Level, cable: Text {
+    added_load(ledger, rising, level, cable) == added_load(ledger, rank, level, cable)
+  }
+
+  prove every cable: Text { added_load(ledger, rank, reached, cable) == 0 }
   if reached == full_level or has_room(ledger, rising, full_level) { return none }
 
   var fits: Level = reached, overloads: Level = full_level
   while overloads - fits > 1 {
+    invariant reached <= fits < overloads and level_fits(ledger, rank, fits)
+
     middle = (fits + overloads) / 2
     if has_room(ledger, rising, middle) { fits = middle } else { overloads = middle }
   }
