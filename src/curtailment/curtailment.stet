@@ -7,7 +7,7 @@ must not panic
 
 import json { Json }
 import ./dispatch
-import ./fairness { has_fair_share }
+import ./fairness { fair_share_keeps_up, has_fair_share, keeps_up }
 import ./ledger { Ledger }
 import ./ranks
 import ./rules { is_held_back, load, load_per_kw, units_per_kw }
@@ -85,8 +85,22 @@ pub fn plan(scenario: Scenario) -> Plan fails Problem {
     }
   }
 
+  // A farm that could give one more kilowatt is at most that far behind any peer that loads its
+  // bottleneck as much.
+  claim if succeeds {
+    every at, farm in result.farms {
+      if farm.bottleneck is some(cable) { keeps_up(scenario.farms, result.allowances(), at, cable) }
+    }
+  }
+
   scenario.check()
   ledger = ranks.allocate(scenario)
+  prove every at, bottleneck in ledger.bottlenecks {
+    if bottleneck is some(cable) { keeps_up(scenario.farms, ledger.allowances, at, cable) }
+  } by {
+    if bottleneck is some(cable) { fair_share_keeps_up(scenario, ledger.allowances, at, cable) }
+  }
+
   var farms = List<FarmPlan>()
   for at, farm in scenario.farms {
     invariant farms.size == at

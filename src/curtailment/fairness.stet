@@ -1,20 +1,19 @@
 // What it means for farms of one rank to share a cut in proportion. Minimums and other cables keep
 // their percentages from being equal, so the rule says which farm may be cut for which.
-import ./rules { load, load_per_kw, units_per_kw }
+import ./rules { after_raising, load, load_per_kw, units_per_kw }
 import ./scenario { Farm, Scenario }
-import ./totals { can_give, gives_the_sum }
-import ./turbines { can_follow, full_output }
+import ./totals { can_give, gives_up_to_full }
+import ./turbines { full_output }
 
-// Any targets that gave the farm more would overload the cable, even if every other farm gave up
-// all of its allowance that doesn't come before those targets.
+// Any larger total that the farm's turbines can give would overload the cable, even if every other
+// farm gave up all of its allowance that doesn't come before that total.
 pub spec fn has_fair_share(scenario: Scenario, allowances: [Int], at: Int, cable: Text) -> Bool {
   farm = scenario.farms.get(at) else return false
   allowance = allowances.get(at) else return false
   limit_kw = scenario.cable_limits_kw.get(cable) else return false
-  every targets: List<Int> {
-    if can_follow(farm.turbines, targets) and targets.sum() > allowance {
-      load_making_way(scenario.farms, allowances, at, targets.sum(), cable)
-        > limit_kw * units_per_kw
+  every wanted_kw in allowance + 1..=full_output(farm.turbines) {
+    if can_give(farm.turbines, wanted_kw, wanted_kw) {
+      load_making_way(scenario.farms, allowances, at, wanted_kw, cable) > limit_kw * units_per_kw
     }
   }
 }
@@ -59,6 +58,19 @@ spec fn kept_kw(farms: [Farm], other: Int, kw: Int, at: Int, wanted_kw: Int) -> 
   kept_kw(farms, other, kw - 1, at, wanted_kw)
 }
 
+// The harm that the rule is there to prevent, in none of its terms. If the farm could give one more
+// kilowatt, that would make its percentage at least that of any peer which loads the cable as much.
+pub spec fn keeps_up(farms: [Farm], allowances: [Int], at: Int, cable: Text) -> Bool {
+  farm = farms.get(at) else return false
+  more_kw = (allowances.get(at) else 0) + 1
+  not can_give(farm.turbines, more_kw, more_kw) or every other, peer in farms {
+    if peer.connected == farm.connected and load_per_kw(peer, cable) >= load_per_kw(farm, cable) {
+      (allowances.get(other) else 0) * full_output(farm.turbines)
+        <= more_kw * full_output(peer.turbines)
+    }
+  }
+}
+
 // All that the other farms have been given comes before `kw` for this one.
 pub spec fn is_next(farms: [Farm], allowances: [Int], at: Int, kw: Int) -> Bool {
   every other, allowance in allowances {
@@ -90,16 +102,12 @@ pub proof fn gets_fair_share(
   claim has_fair_share(scenario, allowances, at, cable)
 
   farms = scenario.farms
-  prove every targets: List<Int> {
-    if can_follow(farms[at].turbines, targets) and targets.sum() > allowances[at] {
-      load_making_way(farms, allowances, at, targets.sum(), cable)
-        > scenario.cable_limits_kw[cable] * units_per_kw
-    }
+  prove every wanted_kw in next_kw..=full_output(farms[at].turbines) {
+    load_making_way(farms, allowances, at, wanted_kw, cable)
+      > scenario.cable_limits_kw[cable] * units_per_kw
   } by {
-    gives_the_sum(farms[at].turbines, targets, targets.sum(), targets.sum())
-    prove targets.sum() >= next_kw
-    nobody_makes_way(farms, allowances, at, cable, next_kw, targets.sum())
-    mul_monotonic(next_kw, targets.sum(), load_per_kw(farms[at], cable))
+    nobody_makes_way(farms, allowances, at, cable, next_kw, wanted_kw)
+    mul_monotonic(next_kw, wanted_kw, load_per_kw(farms[at], cable))
   }
 }
 
@@ -148,16 +156,42 @@ pub proof fn stays_fair(scenario: Scenario, before: [Int], after: [Int], at: Int
   claim has_fair_share(scenario, after, at, cable)
 
   farms = scenario.farms
-  prove every targets: List<Int> {
-    load_making_way(farms, before, at, targets.sum(), cable)
-      <= load_making_way(farms, after, at, targets.sum(), cable)
+  prove every wanted_kw in after[at] + 1..=full_output(farms[at].turbines) {
+    load_making_way(farms, before, at, wanted_kw, cable)
+      <= load_making_way(farms, after, at, wanted_kw, cable)
   } by {
     prove every other in 0..farms.size {
-      kept_kw(farms, other, before[other], at, targets.sum())
-        <= kept_kw(farms, other, after[other], at, targets.sum())
+      kept_kw(farms, other, before[other], at, wanted_kw)
+        <= kept_kw(farms, other, after[other], at, wanted_kw)
     } by {
-      keeps_no_less(farms, other, before[other], after[other], at, targets.sum())
+      keeps_no_less(farms, other, before[other], after[other], at, wanted_kw)
     }
+  }
+}
+
+pub proof fn fair_share_keeps_up(scenario: Scenario, allowances: [Int], at: Int, cable: Text) {
+  require allowances.size == scenario.farms.size, every kw in allowances { kw >= 0 }
+  require has_fair_share(scenario, allowances, at, cable)
+  require load(scenario.farms, allowances, cable) <= scenario.cable_limits_kw[cable] * units_per_kw
+  claim keeps_up(scenario.farms, allowances, at, cable)
+
+  farms = scenario.farms
+  more_kw = allowances[at] + 1
+  gives_up_to_full(farms[at].turbines, more_kw, more_kw)
+  prove every peer, kw in allowances {
+    if peer != at and kept_kw(farms, peer, kw, at, more_kw) < kw {
+      load_making_way(farms, allowances, at, more_kw, cable)
+        <= load(farms, allowances, cable)
+          + load_per_kw(farms[at], cable)
+          - load_per_kw(farms[peer], cable)
+    }
+  } by {
+    // The peer hands one kilowatt to the farm.
+    lowered = allowances.with_item_at(peer, kw - 1)
+    traded = lowered.with_item_at(at, more_kw)
+    after_raising(scenario, lowered, allowances, peer)
+    after_raising(scenario, lowered, traded, at)
+    prove load_making_way(farms, allowances, at, more_kw, cable) <= load(farms, traded, cable)
   }
 }
 
