@@ -159,6 +159,8 @@ fn plan_farm(farm: Farm, allowance_kw: Kilowatts, bottleneck: Text?) -> FarmPlan
   claim result.allowance_kw == allowance_kw and result.bottleneck == bottleneck
 
   targets = dispatch.targets(farm.turbines, allowance_kw)
+
+  // If a turbine is cut then so is its farm, which therefore has a bottleneck for it to name.
   proof any_cut_shows(farm.turbines, targets)
   planned =
     List.filled_by(targets.size, at => plan_turbine(farm.turbines[at], targets[at], bottleneck))

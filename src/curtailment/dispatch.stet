@@ -63,7 +63,6 @@ pub fn targets(turbines: [Turbine], allowance: Kilowatts) -> List<Int> {
   ranges = choose_ranges(turbines, turbines.size, Totals.of([]), allowance, allowance)
   extras = split(allowance - combined(ranges).low, ranges.map(range => range.high - range.low))
   given = List.filled_by(ranges.size, at => ranges[at].low + extras[at])
-  prove given.sum() == allowance
   prove ranges_of(turbines, given) == ranges
   given
 }

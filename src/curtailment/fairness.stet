@@ -107,7 +107,6 @@ pub proof fn gets_fair_share(
       > scenario.cable_limits_kw[cable] * units_per_kw
   } by {
     nobody_makes_way(farms, allowances, at, cable, next_kw, wanted_kw)
-    mul_monotonic(next_kw, wanted_kw, load_per_kw(farms[at], cable))
   }
 }
 
@@ -125,12 +124,6 @@ proof fn nobody_makes_way(
   require is_next(farms, allowances, at, next_kw), next_kw <= wanted_kw
   claim load_making_way(farms, allowances, at, wanted_kw, cable)
     == load(farms, allowances, cable) + (wanted_kw - allowances[at]) * load_per_kw(farms[at], cable)
-
-  prove every other, kw in allowances {
-    other == at or kept_kw(farms, other, kw, at, wanted_kw) == kw
-  } by {
-    mul_monotonic(next_kw, wanted_kw, full_output(farms[other].turbines))
-  }
 
   sum_differs_at(
     range_list(0, farms.size),

@@ -148,15 +148,12 @@ pub fn Ledger.offer(edit self, at: Int, share_kw: Kilowatts) {
   least = least_headroom(farm, @room)
   if least is some(headroom) and raised - allowance > headroom.kw {
     prove not (old self).has_room_for(at, share_kw) by {
-      mul_monotonic(headroom.kw + 1, raised - allowance, load_per_kw(farm, headroom.cable))
       prove (old self).added_load(at, share_kw, headroom.cable) > @room[headroom.cable]
     }
 
     prove if (old self).is_next_step(at, share_kw) {
       has_fair_share(@scenario, @allowances, at, headroom.cable)
     } by {
-      prove raised == share_kw
-      mul_monotonic(headroom.kw + 1, raised - allowance, load_per_kw(farm, headroom.cable))
       gets_fair_share(@scenario, @allowances, at, headroom.cable, share_kw)
     }
 

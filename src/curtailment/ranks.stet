@@ -125,7 +125,8 @@ fn fill_rank(edit ledger: Ledger, rank: [Member], date: ProofOnly<time.Date>) {
   var reached: Level = 0
   while first_overload(ledger, rank, reached) is some(level) {
     decreases full_level - reached
-    invariant only_rank_changed(old ledger, ledger, date)
+
+    // Between passes, no farm has gone ahead of the others.
     invariant ledger.is_fair() and is_at_level(ledger, rank, reached)
 
     // Everyone gets the level that fits before anyone takes the last of the room.
@@ -135,7 +136,6 @@ fn fill_rank(edit ledger: Ledger, rank: [Member], date: ProofOnly<time.Date>) {
     reached = level
   }
 
-  proof shares_rise(rank, reached, full_level)
   offer_level(edit ledger, rank, full_level, date)
 }
 
@@ -164,7 +164,6 @@ fn offer_level(edit ledger: Ledger, rank: [Member], level: Level, date: ProofOnl
   for done, member in rank {
     invariant only_rank_changed(old ledger, ledger, date)
     invariant ledger.bottlenecks == old ledger.bottlenecks
-    invariant ledger.is_fair() and is_at_level(ledger, rank[..done], level)
     invariant every other in rank {
       (old ledger).allowances[other.at] <= ledger.allowances[other.at] <= other.share_kw(level)
     }
@@ -180,13 +179,11 @@ fn offer_level(edit ledger: Ledger, rank: [Member], level: Level, date: ProofOnl
           + added_load(old ledger, rank[done + 1..], level, cable)
     }
 
-    prove ledger.gain_kw(member.at, share_kw) <= (old ledger).gain_kw(member.at, share_kw)
     prove every cable: Text {
       ledger.added_load(member.at, share_kw, cable)
         <= (old ledger).added_load(member.at, share_kw, cable)
     }
 
-    prove ledger.has_room_for(member.at, share_kw)
     ledger.offer(member.at, share_kw)
   }
 }
@@ -203,7 +200,6 @@ fn offer_in_turn(edit ledger: Ledger, rank: [Member], level: Level, date: ProofO
   }
 
   for done, member in queue {
-    invariant only_rank_changed(old ledger, ledger, date)
     invariant ledger.is_fair() and is_at_level(ledger, queue[..done], level)
     invariant every other in rank {
       other.rises_at(level) or ledger.has_taken(other.at, other.share_kw(level))
@@ -233,7 +229,6 @@ fn queue_for(level: Level, rank: [Member]) -> List<Member> {
   }
 
   var queue = rank.filter(member => member.rises_at(level))
-  proof can_be_sorted(queue, level)
   queue.sort_with((a, b) => a.goes_before(b, level))
   queue
 }

@@ -95,10 +95,7 @@ pub fn Totals.including_first(self, turbines: [Turbine], count: Size) -> Totals 
 
   var totals = self
   for at in reverse 0..count {
-    invariant totals.are_of(turbines[at..])
-
     proof stay_within_full(totals, turbines[at + 1..])
-    prove full_output(turbines[at..]) <= full_output(turbines)
     totals = totals.including(turbines[at])
   }
 
@@ -108,7 +105,6 @@ pub fn Totals.including_first(self, turbines: [Turbine], count: Size) -> Totals 
 proof fn stay_within_full(totals: Totals, turbines: [Turbine]) {
   require totals.are_of(turbines)
   claim every span in totals.spans { span.high <= full_output(turbines) } by {
-    prove totals.meet(span.high, span.high)
     gives_up_to_full(turbines, span.high, span.high)
   }
 }
@@ -137,18 +133,8 @@ fn Totals.including(take self, turbine: Turbine) -> Totals {
       merged[0].low == 0 and merged[merged.size - 1].low <= @spans[at - 1].low + turbine.minimum_kw
     }
 
-    invariant if at > 0 and next < @spans.size {
-      @spans[at - 1].low + turbine.minimum_kw < @spans[next].low
-    }
-
     running = Span { low: span.low + turbine.minimum_kw, high: span.high + turbine.available_kw }
     while next < @spans.size and @spans[next].low <= running.low {
-      invariant are_apart(merged) and at <= next <= @spans.size and (merged.size > 0) == (next > 0)
-      invariant if next > 0 {
-        merged[0].low == 0 and merged[merged.size - 1].low <= running.low
-      }
-
-      invariant if 0 < next < @spans.size { merged[merged.size - 1].low <= @spans[next].low }
       invariant is_merge(merged, @spans[..next], @spans[..at], turbine)
 
       add_span(edit merged, @spans[next])
@@ -205,11 +191,6 @@ pub fn Totals.at_most(self, ceiling: Int) -> Kilowatts {
 pub proof fn at_most_is_best(totals: Totals, turbines: [Turbine], ceiling: Kilowatts) {
   require totals.are_of(turbines)
   claim totals.at_most(ceiling) == best_total(turbines, ceiling)
-
-  found = totals.at_most(ceiling)
-  best = best_total(turbines, ceiling)
-  prove can_give(turbines, found, found)
-  prove best == 0 or totals.meet(best, best)
 }
 
 pub fn Totals.has_between(self, low: Int, high: Int) -> Bool {

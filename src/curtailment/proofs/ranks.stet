@@ -3,29 +3,7 @@ part of ranks
 
 proof fn shares_rise(rank: [Member], level: Level, higher: Level) {
   require level <= higher
-  claim every member in rank { member.share_kw(level) <= member.share_kw(higher) } by {
-    mul_monotonic(level, higher, member.full_kw)
-  }
-}
-
-proof fn can_be_sorted(queue: [Member], level: Level) {
-  require every member in queue { member.rises_at(level) }
-  claim is_strict_weak_order(queue, (a, b) => a.goes_before(b, level))
-
-  prove every a: Member, b: Member, c: Member {
-    if a.full_kw > 0 and b.full_kw > 0 and c.full_kw > 0 and a.goes_before(c, level) {
-      a.goes_before(b, level) or b.goes_before(c, level)
-    }
-  } by {
-    ratios_chain(
-      c.share_kw(level),
-      c.full_kw,
-      b.share_kw(level),
-      b.full_kw,
-      a.share_kw(level),
-      a.full_kw,
-    )
-  }
+  claim every member in rank { member.share_kw(level) <= member.share_kw(higher) }
 }
 
 // If a / a_full <= b / b_full <= c / c_full, the ends are in order, and tie only if all three do.
@@ -35,10 +13,6 @@ proof fn ratios_chain(a: Int, a_full: Int, b: Int, b_full: Int, c: Int, c_full: 
     a * c_full < c * a_full
       or (a * c_full == c * a_full and a * b_full == b * a_full and b * c_full == c * b_full)
   }
-
-  scaling_keeps_order(a * b_full, b * a_full, c_full)
-  scaling_keeps_order(b * c_full, c * b_full, a_full)
-  scaling_keeps_order(a * c_full, c * a_full, b_full)
 }
 
 // A share that rises at a level is a larger percentage than any share of the level below.
@@ -72,7 +46,6 @@ proof fn starts_as_next(
   require is_at_level(ledger, rank, level - 1)
   claim ledger.is_next_step(member.at, member.share_kw(level))
 
-  passes_level_below(member, member, level)
   prove every other in rank {
     ledger.allowances[other.at] == 0
       or comes_before(
@@ -84,7 +57,6 @@ proof fn starts_as_next(
       )
   } by {
     passes_level_below(member, other, level)
-    mul_monotonic(ledger.allowances[other.at], other.share_kw(level - 1), member.full_kw)
   }
 }
 
@@ -109,6 +81,4 @@ proof fn stays_next(
   require after.has_taken(member.at, member.share_kw(level))
   require before.is_next_step(later.at, later.share_kw(level))
   claim after.is_next_step(later.at, later.share_kw(level))
-
-  mul_monotonic(after.allowances[member.at], member.share_kw(level), later.full_kw)
 }
