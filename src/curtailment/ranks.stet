@@ -267,7 +267,8 @@ fn has_room(ledger: Ledger, rising: [Member], level: Level) -> Bool {
     0 <= member.at < ledger.scenario.farms.size and ledger.bottlenecks[member.at] is none
   }
 
-  claim if result { level_fits(ledger, rising, level) }
+  // A needless false wouldn't change the plan, but could make `fill_rank` try every level.
+  claim result == level_fits(ledger, rising, level)
 
   var needed = Map<Text, Int>()
   for done, member in rising {
@@ -297,7 +298,11 @@ fn has_room(ledger: Ledger, rising: [Member], level: Level) -> Bool {
 
       edit load = needed.get_or_insert(cable, 0)
       load += extra_kw * fraction.units
-      if load > ledger.room[cable] { return false }
+      if load > ledger.room[cable] {
+        prove added_load(ledger, rising[..done + 1], level, cable)
+          <= added_load(ledger, rising, level, cable)
+        return false
+      }
     }
   }
 
