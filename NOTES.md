@@ -25,7 +25,7 @@
 - Each turbine, in listed order, keeps running if its farm's allowance can still be met with it. So
   among like turbines the last ones stop first, and the planner can rotate stops by reordering them.
 - Running turbines give their minimums, and share the rest of the allowance in proportion to the
-  widths of their ranges.
+  widths of their ranges. What's rounded off one turbine's share is carried to the next in the list.
 - Within a rank, the farms rise together as a percentage of their full output. One whose next step
   doesn't fit stays where it is, and the others share what it leaves. So a farm whose share is below
   its turbines' minimums is stopped, and never lifted above its share at its peers' cost.

@@ -85,26 +85,37 @@ fn main() {
 
 ## What's proved
 
-These hold for every plan that `plan` returns:
+`plan` ends, and doesn't panic, on every scenario. It refuses one only for a repeated name, a cable
+with no limit or a farm over a terawatt, and it always refuses those. For every plan that it returns:
 
-- No cable carries more than its limit.
+- No cable carries more than its limit, and its reported load is its true load, rounded up.
 - Each turbine is stopped, or between its minimum and its available output.
 - A farm's turbine targets add up to its allowance.
 - Every farm and turbine that's cut names a bottleneck, and no other does. The farm loads that cable.
 - A farm is never cut for a newer one, or by more than is needed: any turbine targets that gave it
   more would overload its bottleneck, even with every newer farm stopped.
+- Farms that were connected on the same day share a cut in proportion: those targets would still
+  overload it if the farm's peers were also kept below the percentage of full output that it would
+  reach. A peer that's listed earlier may equal that percentage, which is how ties are settled.
+- So if a cut farm's turbines could give one more kilowatt, its percentage is at most that kilowatt
+  behind any peer that has as large a fraction on its bottleneck.
+- A turbine whose minimum is above 0 is stopped only for low wind, or if its farm's allowance can't
+  be met with it, given which of the turbines before it run.
+- The other turbines give their minimums, and share the rest of the allowance in proportion to their
+  ranges. Each is less than a kilowatt from its exact share.
+- Each turbine's status (`full`, `reduced`, `stopped` or `low_wind`) agrees with its target and wind.
 
-It's also proved that `plan` refuses a scenario only for a repeated name, a cable with no limit or a
-farm over a terawatt, and that it always refuses those.
+The proofs start from a `Scenario` and stop at a `Plan`. They set no limit on time or memory, so a
+large enough scenario can still run out of either (see Speed).
 
 ## What's only tested
 
-- How a cut is shared within a rank, and which cable is named when several are full. These are
-  compared with a slow model that raises the farms a kilowatt at a time.
-- Which turbines stop and how the rest share the allowance, each turbine's status, and the cable
-  loads that the plan reports.
-- Reading JSON, and printing the plan.
-- That `plan` finishes without a panic. Overflow and indexes are checked at run time.
+- Which cable is named when several hold a farm back. This is compared with a slow model that raises
+  the farms a step at a time, on farms from a few kilowatts to nearly a terawatt.
+- Which of a farm's turbines get the odd kilowatts when their shares are rounded.
+- Which problem a refusal names, and its wording.
+- Reading JSON, printing the plan, and the command's exit codes. The command isn't proved to be free
+  of panics, so its overflow and indexes are checked at run time.
 
 ## Speed
 
