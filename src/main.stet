@@ -2,6 +2,9 @@
 //
 // Reads a scenario as JSON, and prints its plan. Exits with 1 if the scenario is refused, with 2
 // for a wrong command line or input that can't be read, and with 3 if output was lost.
+
+must terminate
+
 import cli
 import io
 import json

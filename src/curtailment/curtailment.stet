@@ -4,6 +4,7 @@
 pub module
 
 must not panic
+must terminate
 
 import json { Json }
 import ./dispatch
