@@ -236,6 +236,8 @@ fn queue_for(level: Level, rank: [Member]) -> List<Member> {
 // The lowest level above `reached` that the cables have no room for, if there is one.
 fn first_overload(ledger: Ledger, rank: [Member], reached: Level) -> Level? {
   proved require is_at_level(ledger, rank, reached)
+
+  // Keep this apart from the next claim, or `stet add` warns that `fill_rank` may not end.
   claim if result is some(level) { level > reached }
   claim level_fits(ledger, rank, if result is some(level) { level - 1 } else { full_level })
 
