@@ -44,6 +44,36 @@ test "a bad scenario is refused with its reason, and no plan" with scenarios {
   })
 }
 
+test "a field can't be unknown, or left out" with scenarios {
+  with_tool(() => {
+    expect_refusal(
+      "400",
+      `400, "notes": ""`,
+      `"farms[0].turbines[0]": line 1: the name at column 181 isn't allowed here`,
+    )
+    expect_refusal(`"cable_limits_kw": {"A": 300},`, "", `"cable_limits_kw": is needed`)
+    expect_refusal(`"connected": "2020-05-01",`, "", `"farms[0].connected": is needed`)
+    expect_refusal(`"available_kw": 1000,`, "", `"farms[0].turbines[0].available_kw": is needed`)
+    expect_refusal(`, "minimum_kw": 400`, "", `"farms[0].turbines[0].minimum_kw": is needed`)
+  })
+}
+
+// In each case the culprit isn't the first of its list.
+test "a refusal names the farm and the turbine that are at fault" with scenarios {
+  east = `, {"name": "East", "connected": "2021-05-01", "fractions": {}, "turbines": []}`
+  idle = `, {"name": "W2", "available_kw": 0, "minimum_kw": 0}`
+  huge = `{"name": "E1", "available_kw": 1000000000, "minimum_kw": 0}, {"name": "E2", "available_kw": 1, "minimum_kw": 0}`
+  with_tool(() => {
+    expect_refusal("]}]}", "]}" + east + east + "]}", `two farms are named "East"`)
+    expect_refusal("400}", "400}" + idle + idle, `farm "West" has two turbines named "W2"`)
+    expect_refusal(
+      "]}]}",
+      "]}" + east.replace("[]", "[{huge}]") + "]}",
+      `farm "East" can give more than 1,000,000,000 kW`,
+    )
+  })
+}
+
 test "a missing file or a wrong option exits with 2" with scenarios {
   with_tool(() => {
     expect run_command("x")
