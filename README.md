@@ -33,7 +33,8 @@ South export    40,000   20,000
 ```
 
 With `--json` it prints the plan as JSON, and with no file it reads standard input. It exits with 1
-if the scenario is refused, 2 for a wrong option or an unreadable file, and 3 if output was lost.
+if the scenario is refused, 2 for a wrong option or an unreadable file, and 3 if the plan couldn't
+be written. If its reader closes the pipe, it ends quietly by SIGPIPE, which a shell shows as 141.
 
 A scenario looks like this:
 

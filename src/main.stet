@@ -1,7 +1,7 @@
 // curtail [--json] [FILE]
 //
 // Reads a scenario as JSON, and prints its plan. Exits with 1 if the scenario is refused, with 2
-// for a wrong command line or input that can't be read, and with 3 if output was lost.
+// for a wrong command line or input that can't be read, and with 3 if the plan couldn't be written.
 
 must terminate
 

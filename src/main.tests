@@ -19,6 +19,18 @@ test "prints the plan as JSON, for a file or for standard input" with scenarios 
   })
 }
 
+test "the JSON spells each status as README.md does" with scenarios {
+  with_tool(() => {
+    printed = json.parse(run_command("--json", input: outage).stdout)
+    var statuses = List<Text>()
+    for farm in printed.at("farms").items() {
+      for turbine in farm.at("turbines").items() { statuses.push(turbine.at("status").text()) }
+    }
+
+    expect statuses == ["full", "full", "low_wind", "reduced", "reduced", "full", "stopped", "full"]
+  })
+}
+
 // Expects the command to refuse `one_farm` once `from` is replaced.
 fn expect_refusal(from: Str, to: Str, message: Str) {
   expect run_command("", input: one_farm.replace(from, to))
