@@ -40,9 +40,28 @@ def make_scenario(farm_count, turbine_count, cable_count, year_count, make_turbi
     return json.dumps({"cable_limits_kw": limits, "farms": farms})
 
 
-def check(source):
+def only_the_newest_is_cut(farm_count):
+    """The older farms all fit, which is as well, since each has about a million totals."""
+    farms = []
+    for n in range(farm_count):
+        sizes = [rng.randrange(10_000, 15_000, 2) for _ in range(150)]
+        turbines = [
+            {"name": f"T{t}", "available_kw": kw, "minimum_kw": kw} for t, kw in enumerate(sizes)
+        ]
+        connected = "2026-01-01" if n == 0 else f"{1990 + n % 30}-01-01"
+        farms.append(
+            {"name": f"F{n}", "connected": connected, "fractions": {"A": 1}, "turbines": turbines}
+        )
+
+    full_kw = sum(turbine["available_kw"] for farm in farms for turbine in farm["turbines"])
+    return json.dumps({"cable_limits_kw": {"A": full_kw - 1}, "farms": farms})
+
+
+def check(source, seconds=None):
     command = [os.environ["PROGRAM"], "--json"]
-    run = subprocess.run(command, input=source, stdout=subprocess.PIPE, text=True, check=True)
+    run = subprocess.run(
+        command, input=source, stdout=subprocess.PIPE, text=True, check=True, timeout=seconds
+    )
     scenario, plan = json.loads(source, parse_float=Fraction), json.loads(run.stdout)
     assert len(plan["farms"]) == len(scenario["farms"])
     assert any("bottleneck" in planned for planned in plan["farms"])
@@ -69,3 +88,4 @@ check(make_scenario(1_000, 150, 200, 40, ordinary_turbine))
 check(make_scenario(1_000, 20, 200, 1, ordinary_turbine))
 check(make_scenario(4, 200, 3, 2, on_or_off_turbine))
 check(make_scenario(50, 4, 20, 3, largest_turbine))
+check(only_the_newest_is_cut(300), seconds=15)  # It takes under a second.
