@@ -1,4 +1,4 @@
-import ./samples { farm, grid }
+import ./samples { SmallScenario, farm, grid }
 import ./turbines { Kilowatts }
 
 // Such as "Old 1000, New 200 by A".
@@ -91,4 +91,18 @@ test "the largest farms and the finest fractions are exact" {
     == [333_333_334, 333_333_333, 333_333_333]
   fine = [farm("X", 2015, max_kw, [("A", 0.000000003)])]
   expect outcome(grid([("A", 1)], fine)) == "X 333333333 by A"
+}
+
+// A farm's totals are the one thing that can be far larger than the scenario.
+test "totals are kept for one rank at most, and only if it's cut" (sample: SmallScenario) {
+  scenario = sample.build()
+  ledger = allocate(scenario)
+  var largest_cut_rank = 0
+  for at, cut in scenario.farms {
+    if ledger.bottlenecks[at] is none { continue }
+    rank_size = scenario.farms.count(peer => peer.connected == cut.connected)
+    largest_cut_rank = max(largest_cut_rank, rank_size)
+  }
+
+  expect ledger.totals.size <= largest_cut_rank
 }
