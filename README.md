@@ -120,7 +120,12 @@ large enough scenario can still run out of either (see Speed).
 
 ## Speed
 
-300 farms of 150 turbines take 0.05 s, and 10,000 farms of 100 take about 1 s and 400 MB. Two things
-are slower. A rank's time grows with the square of its size, to about 3 s for 5,000 farms. And if a
-farm's turbines can only be on or off, finding its best total is a subset-sum problem, whose time
-and memory can grow with the farm's kilowatts: up to 1 s and 200 MB for 200 turbines of 10 to 15 MW.
+300 farms of 150 turbines take 0.05 s, and 10,000 farms of 100 take about 1 s and 500 MB. Two things
+are slower, both only in a rank (the farms of one connection day) that has to be cut.
+
+- A rank's time grows with the square of its size, to about 6 s for 5,000 farms that each have their
+  own bottleneck.
+- If a farm's turbines can only be on or off, finding its best total is a subset-sum problem, whose
+  time and memory can grow with the farm's kilowatts. 200 turbines of 10 to 15 MW take up to 1 s and
+  200 MB. Time adds up over such farms, and memory over those of one rank. A contrived farm of 28
+  turbines, each twice the last, takes 8 GB, so limit the memory if you don't trust the scenario.

@@ -11,16 +11,22 @@ pub type Ledger {
   pub readonly scenario: Scenario,
 
   // These have an item for each farm.
-  pub readonly totals: List<Totals>,
   pub readonly allowances: List<Int>,
   pub readonly bottlenecks: List<Text?>,
 
   // This has an entry for each cable, in billionths of a kilowatt.
   pub readonly room: Map<Text, Int>,
+
+  // The totals of the rank that's being cut, by position. They can be far larger than the
+  // scenario, and a farm that's given its full output needs none.
+  pub readonly totals: Map<Int, Totals>,
 }
   claim @scenario.is_valid()
-  claim @totals.size == @allowances.size == @bottlenecks.size == @scenario.farms.size
-  claim every at, farm in @scenario.farms { @totals[at].are_of(farm.turbines) }
+  claim @allowances.size == @bottlenecks.size == @scenario.farms.size
+  claim every at, farm in @scenario.farms {
+    if @totals.has(at) { @totals[at].are_of(farm.turbines) }
+  }
+
   claim every at, farm in @scenario.farms {
     @allowances[at] >= 0 and can_give(farm.turbines, @allowances[at], @allowances[at])
   }
@@ -49,17 +55,43 @@ pub fn Ledger.new(take scenario: Scenario) -> Ledger {
   proved require scenario.is_valid()
   claim identical(result.scenario, old scenario)
   claim every allowance in result.allowances { allowance == 0 }
-  claim result.is_fair()
+  claim every bottleneck in result.bottlenecks { bottleneck is none }
 
   var room = Map<Text, Int>()
   for cable, limit_kw in scenario.cable_limits_kw { room[cable] = limit_kw * units_per_kw }
   Ledger {
-    totals: scenario.farms.map(farm => Totals.of(farm.turbines)),
     allowances: List.filled(scenario.farms.size, 0),
     bottlenecks: scenario.farms.map(_ => none),
     room,
+    totals: Map(),
     scenario,
   }
+}
+
+// Works out the totals of the farms at these positions, and forgets all others.
+pub fn Ledger.prepare_to_cut(edit self, positions: [Int]) {
+  proved require every at in positions { 0 <= at < @scenario.farms.size }
+  claim every at: Int { @totals.has(at) == positions.has(at) }
+
+  @totals.clear()
+  for at in positions { @totals[at] = Totals.of(@scenario.farms[at].turbines) }
+}
+
+// Without a farm's totals, all that's known is that it can give its full output.
+pub spec fn Ledger.knows_at_most(self, at: Int, ceiling: Int) -> Bool {
+  0 <= at < @scenario.farms.size
+    and (@totals.has(at) or ceiling == full_output(@scenario.farms[at].turbines))
+}
+
+// The most that the farm's turbines can give without going over `ceiling`.
+pub fn Ledger.at_most(self, at: Int, ceiling: Kilowatts) -> Kilowatts {
+  proved require @knows_at_most(at, ceiling)
+  claim result == best_total(@scenario.farms[at].turbines, ceiling)
+
+  proof gives_up_to_full(@scenario.farms[at].turbines, ceiling, ceiling)
+  totals = @totals.get(at) else return ceiling
+  proof at_most_is_best(totals, @scenario.farms[at].turbines, ceiling)
+  totals.at_most(ceiling)
 }
 
 // No farm that's newer than `date` has been given anything yet.
@@ -116,6 +148,7 @@ pub spec fn Ledger.is_fair(self) -> Bool {
 // keeps it lower, that cable becomes its bottleneck, and it rises no further.
 pub fn Ledger.offer(edit self, at: Int, share_kw: Kilowatts) {
   proved require 0 <= at < @scenario.farms.size and @is_turn_of(@scenario.farms[at].connected)
+  proved require @totals.has(at) or (@knows_at_most(at, share_kw) and @has_room_for(at, share_kw))
   claim identical(@scenario, old @scenario)
   claim every other in 0..@allowances.size {
     other == at
@@ -139,10 +172,9 @@ pub fn Ledger.offer(edit self, at: Int, share_kw: Kilowatts) {
   farm = @scenario.farms[at]
   allowance = @allowances[at]
   proof gives_up_to_full(farm.turbines, allowance, allowance)
-  proof at_most_is_best(@totals[at], farm.turbines, share_kw)
   if @bottlenecks[at] is not none or share_kw <= allowance { return }
 
-  var raised = @totals[at].at_most(share_kw)
+  var raised = @at_most(at, share_kw)
   proof gives_up_to_full(farm.turbines, raised, raised)
   proof gives_up_to_full(farm.turbines, raised + 1, share_kw)
   least = least_headroom(farm, @room)
@@ -157,7 +189,7 @@ pub fn Ledger.offer(edit self, at: Int, share_kw: Kilowatts) {
       gets_fair_share(@scenario, @allowances, at, headroom.cable, share_kw)
     }
 
-    raised = @totals[at].at_most(allowance + headroom.kw)
+    raised = @at_most(at, allowance + headroom.kw)
     @bottlenecks[at] = headroom.cable
   }
 

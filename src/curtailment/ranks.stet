@@ -9,7 +9,6 @@ import ./fairness { comes_before, is_next }
 import ./ledger { Ledger }
 import ./rules { load_per_kw }
 import ./scenario { Farm, Scenario }
-import ./totals { at_most_is_best }
 import ./turbines { Kilowatts, full_output, max_kw }
 
 // A level is a share of a farm's full output, in steps so fine that none adds more than a kilowatt.
@@ -50,7 +49,7 @@ pub fn allocate(scenario: Scenario) -> Ledger {
       if dates[..done].has(farm.connected) {
         ledger.is_settled(at)
       } else {
-        ledger.allowances[at] == 0
+        ledger.allowances[at] == 0 and ledger.bottlenecks[at] is none
       }
     }
 
@@ -115,13 +114,22 @@ spec fn is_at_level(ledger: Ledger, rank: [Member], level: Level) -> Bool {
   every member in rank { ledger.has_taken(member.at, member.share_kw(level)) }
 }
 
+spec fn has_totals(ledger: Ledger, rank: [Member]) -> Bool {
+  every member in rank { ledger.totals.has(member.at) }
+}
+
 // Raises the rank's farms together. Each time that a cable fills, the farms that it holds back stay
 // where they are, and the others go on.
 fn fill_rank(edit ledger: Ledger, rank: [Member], date: ProofOnly<time.Date>) {
   proved require can_rise(ledger, rank, date), is_at_level(ledger, rank, 0)
+  proved require every member in rank { ledger.bottlenecks[member.at] is none }
   claim only_rank_changed(old ledger, ledger, date) and ledger.is_fair()
   claim every member in rank { ledger.is_settled(member.at) }
 
+  // Totals can be costly, and a rank that fits whole needs none.
+  if has_room(ledger, rank, full_level) { return offer_level(edit ledger, rank, full_level, date) }
+
+  ledger.prepare_to_cut(rank.map(member => member.at))
   var reached: Level = 0
   while first_overload(ledger, rank, reached) is some(level) {
     decreases full_level - reached
@@ -153,6 +161,7 @@ spec fn level_fits(ledger: Ledger, rank: [Member], level: Level) -> Bool {
 // Raises the rank to a level that the cables have room for, so the order makes no difference.
 fn offer_level(edit ledger: Ledger, rank: [Member], level: Level, date: ProofOnly<time.Date>) {
   proved require can_rise(ledger, rank, date), level_fits(ledger, rank, level)
+  proved require level == full_level or has_totals(ledger, rank)
   proved require every member in rank { ledger.allowances[member.at] <= member.share_kw(level) }
   claim only_rank_changed(old ledger, ledger, date)
   claim ledger.bottlenecks == old ledger.bottlenecks
@@ -191,6 +200,7 @@ fn offer_level(edit ledger: Ledger, rank: [Member], level: Level, date: ProofOnl
 // Offers the rank one more level, which the cables may not have room for.
 fn offer_in_turn(edit ledger: Ledger, rank: [Member], level: Level, date: ProofOnly<time.Date>) {
   proved require can_rise(ledger, rank, date), level > 0, is_at_level(ledger, rank, level - 1)
+  proved require has_totals(ledger, rank)
   claim only_rank_changed(old ledger, ledger, date)
   claim ledger.is_fair() and is_at_level(ledger, rank, level)
 
@@ -235,7 +245,7 @@ fn queue_for(level: Level, rank: [Member]) -> List<Member> {
 
 // The lowest level above `reached` that the cables have no room for, if there is one.
 fn first_overload(ledger: Ledger, rank: [Member], reached: Level) -> Level? {
-  proved require is_at_level(ledger, rank, reached)
+  proved require is_at_level(ledger, rank, reached), has_totals(ledger, rank)
 
   // Keep this apart from the next claim, or `stet add` warns that `fill_rank` may not end.
   claim if result is some(level) { level > reached }
@@ -263,7 +273,8 @@ fn first_overload(ledger: Ledger, rank: [Member], reached: Level) -> Level? {
 // Whether all of these farms could rise to the level at once.
 fn has_room(ledger: Ledger, rising: [Member], level: Level) -> Bool {
   proved require every member in rising {
-    0 <= member.at < ledger.scenario.farms.size and ledger.bottlenecks[member.at] is none
+    ledger.knows_at_most(member.at, member.share_kw(level))
+      and ledger.bottlenecks[member.at] is none
   }
 
   // A needless false wouldn't change the plan, but could make `fill_rank` try every level.
@@ -277,8 +288,7 @@ fn has_room(ledger: Ledger, rising: [Member], level: Level) -> Bool {
 
     farm = ledger.scenario.farms[member.at]
     share_kw = member.share_kw(level)
-    extra_kw = ledger.totals[member.at].at_most(share_kw) - ledger.allowances[member.at]
-    proof at_most_is_best(ledger.totals[member.at], farm.turbines, share_kw)
+    extra_kw = ledger.at_most(member.at, share_kw) - ledger.allowances[member.at]
     prove max(extra_kw, 0) == ledger.gain_kw(member.at, share_kw)
     prove every cable: Text {
       added_load(ledger, rising[..done + 1], level, cable)

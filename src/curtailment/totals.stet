@@ -22,6 +22,8 @@ spec fn overlap(spans: [Span], low: Int, high: Int) -> Bool {
 
 // Some choice of which turbines run gives a total from `low` to `high`.
 pub spec fn can_give(turbines: [Turbine], low: Int, high: Int) -> Bool {
+  claim if low <= 0 <= high { result }  // They can all be stopped.
+
   if turbines.size == 0 { return low <= 0 <= high }
   first = turbines[0]
   can_give(turbines[1..], low, high)
