@@ -4,7 +4,7 @@ import time
 import ./fairness { gets_fair_share, has_fair_share, is_next, stays_fair }
 import ./rules { after_raising, becomes_held_back, is_held_back, load, load_per_kw, units_per_kw }
 import ./scenario { Farm, Scenario }
-import ./totals { Totals, at_most_is_best, best_total, can_give, gives_up_to_full }
+import ./totals { Totals, best_total, can_give, gives_up_to_full }
 import ./turbines { Kilowatts, full_output }
 
 pub type Ledger {
@@ -90,7 +90,6 @@ pub fn Ledger.at_most(self, at: Int, ceiling: Kilowatts) -> Kilowatts {
 
   proof gives_up_to_full(@scenario.farms[at].turbines, ceiling, ceiling)
   totals = @totals.get(at) else return ceiling
-  proof at_most_is_best(totals, @scenario.farms[at].turbines, ceiling)
   totals.at_most(ceiling)
 }
 

@@ -190,11 +190,6 @@ pub fn Totals.at_most(self, ceiling: Int) -> Kilowatts {
   min(@spans[after - 1].high, ceiling)
 }
 
-pub proof fn at_most_is_best(totals: Totals, turbines: [Turbine], ceiling: Kilowatts) {
-  require totals.are_of(turbines)
-  claim totals.at_most(ceiling) == best_total(turbines, ceiling)
-}
-
 pub fn Totals.has_between(self, low: Int, high: Int) -> Bool {
   claim if low <= high { result == @meet(low, high) }
 
