@@ -9,9 +9,19 @@
 - **May a newer farm run while an older one on its cable is cut?** We allow it only on room that the
   older farm can't use, because another cable holds it back, its turbines' minimums don't fit, or
   what's left is too little for one more of its kilowatts.
+- **Should a farm be lifted to its minimum at a peer's cost, before a newer farm gets anything?** We
+  don't lift it. Say X and Y are peers, Z is newer, each can give 1,000 kW, and X's minimum is 900.
+  Behind 1,798 kW we give X 0, Y 1,000 and Z 798. X 900, Y 898 and Z 0 would share the cut more
+  evenly and take it from the newest first, but would hold Y below its share for X's sake.
 - **Is a turbine stopped as soon as an even share would put it below its minimum?** We keep it at
   or above its minimum if the farm's other turbines can take the rest of the cut, and else stop it.
 - **Can a fraction be negative, for power that relieves a cable?** We refuse one.
+- **Should a fraction with over nine places be rounded up?** We refuse it, and so refuse the
+  0.3333333333333333 that many programs write for a third. Rounding up would overload no cable.
+- **Should a blank name be refused?** We accept it, so a cut for a cable named `""` shows an empty
+  Bottleneck in the tables.
+- **May a scenario be refused, or cut a little more, if its exact plan would take gigabytes?** We
+  always find the exact plan, so a contrived farm can use up the memory (README.md, Speed).
 
 ## Rules that must always hold
 1. No cable carries more than its limit.
@@ -19,7 +29,8 @@
 3. Each of my turbines is either stopped, or between its minimum and its available output.
 4. My turbines' targets add up to my farm's allowance, in whole kilowatts.
 5. My farm is never cut to make room for a newer one, nor by more than its bottleneck needs.
-6. Farms that were connected on the same day share a cut, in proportion to what they could give.
+6. Farms that were connected on the same day share a cut, in proportion to what they could give, as
+   far as their turbines' minimums and their other cables allow.
 
 ## Other rules
 - Each turbine, in listed order, keeps running if its farm's allowance can still be met with it. So
@@ -28,7 +39,7 @@
   widths of their ranges. What's rounded off one turbine's share is carried to the next in the list.
 - Within a rank, the farms rise together as a percentage of their full output. One whose next step
   doesn't fit stays where it is, and the others share what it leaves. So a farm whose share is below
-  its turbines' minimums is stopped, and never lifted above its share at its peers' cost.
+  its turbines' minimums is stopped, unless its peers leave it enough room to run in.
 - A last kilowatt, or room that only one farm of a rank can run in, goes to the farm whose next step
   takes it to the smallest percentage of its full output. Farms tie only if those percentages are
   exactly equal, and then the one that's listed first gets it.
@@ -38,4 +49,5 @@
   cut, names no cable, and doesn't count toward its farm's full output.
 - A scenario is refused whole if a field is missing, unknown or repeated, if two farms or two of a
   farm's turbines have one name, or if a farm crosses a cable that has no limit. Names are compared
-  exactly, so `A` and `a` are different cables.
+  exactly, so `A` and `a` are different cables. A program that uses the library reads the JSON
+  itself, and only refuses an unknown field if it reads with `json.decode_strict`.

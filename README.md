@@ -59,9 +59,9 @@ exact.
 
 ## The library
 
-Add src/curtailment to your program with `stet add PATH/src/curtailment wind/curtailment`. It has
-one function, `plan`, which does no input or output. Scenarios and plans can be read and written as
-JSON, or built in code:
+Add src/curtailment to your program with `stet add PATH/src/curtailment wind/curtailment`. Its entry
+is `plan`, which does no input or output. Scenarios and plans can be read and written as JSON. Read
+with `json.decode_strict`, since `json.decode` skips an unknown field. Or build a scenario in code:
 
 ```stet
 import time
@@ -98,6 +98,8 @@ with no limit or a farm over a terawatt, and it always refuses those. For every 
 - Farms that were connected on the same day share a cut in proportion: those targets would still
   overload it if the farm's peers were also kept below the percentage of full output that it would
   reach. A peer that's listed earlier may equal that percentage, which is how ties are settled.
+  Percentages can still end far apart: a farm whose minimum doesn't fit may be stopped while its
+  peer isn't cut at all, and a newer farm runs on what's left.
 - So if a cut farm's turbines could give one more kilowatt, its percentage is at most that kilowatt
   behind any peer that has as large a fraction on its bottleneck.
 - A turbine whose minimum is above 0 is stopped only for low wind, or if its farm's allowance can't

@@ -85,6 +85,22 @@ test "a rank shares what one of its farms can't use" {
   expect outcome(stopped) == "Y 1000 by A, Z 500 by A, X 0 by A"
 }
 
+test "a farm isn't lifted to its minimum at a peer's cost, even if a newer farm then runs" {
+  farms = [
+    farm("X", 2015, 1000, [("A", 1)], 900),
+    farm("Y", 2015, 1000, [("A", 1)]),
+    farm("Z", 2020, 1000, [("A", 1)]),
+  ]
+
+  expect outcome(grid([("A", 1798)], farms)) == "X 0 by A, Y 1000, Z 798 by A"
+  expect outcome(grid([("A", 1799)], farms)) == "X 900 by A, Y 899 by A, Z 0 by A"
+}
+
+test "a farm whose share is below its minimum runs if its peers leave it room" {
+  farms = [farm("X", 2015, 1000, [("A", 1)], 700), farm("Y", 2015, 1000, [("A", 1)], 600)]
+  expect outcome(grid([("A", 1000)], farms)) == "X 0 by A, Y 1000"
+}
+
 test "the largest farms and the finest fractions are exact" {
   farms = ["X", "Y", "Z"].map(name => farm(name, 2015, max_kw, [("A", 1), ("B", 0.000000001)]))
   expect allocate(grid([("A", max_kw), ("B", 1)], farms)).allowances
