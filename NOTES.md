@@ -1,27 +1,10 @@
 # Notes
 
 ## Open questions about the spec
-- **Do the fractions describe the grid before the outage or during it?** We take them to describe
-  it during the outage, since the planner gives no topology from which to reroute power. So a cable
-  with a limit of 0 stops every farm that still has a fraction on it.
-- **How do equal ranks share a cut?** We cut each farm by the same percentage of what it could give.
-  Equal kilowatts, or larger cuts for the farms that load the cable most, would also fit the spec.
-- **May a newer farm run while an older one on its cable is cut?** We allow it only on room that the
-  older farm can't use, because another cable holds it back, its turbines' minimums don't fit, or
-  what's left is too little for one more of its kilowatts.
-- **Should a farm be lifted to its minimum at a peer's cost, before a newer farm gets anything?** We
-  don't lift it. Say X and Y are peers, Z is newer, each can give 1,000 kW, and X's minimum is 900.
-  Behind 1,798 kW we give X 0, Y 1,000 and Z 798. X 900, Y 898 and Z 0 would share the cut more
-  evenly and take it from the newest first, but would hold Y below its share for X's sake.
-- **Is a turbine stopped as soon as an even share would put it below its minimum?** We keep it at
-  or above its minimum if the farm's other turbines can take the rest of the cut, and else stop it.
-- **Can a fraction be negative, for power that relieves a cable?** We refuse one.
 - **Should a fraction with over nine places be rounded up?** We refuse it, and so refuse the
   0.3333333333333333 that many programs write for a third. Rounding up would overload no cable.
 - **Should a blank name be refused?** We accept it, so a cut for a cable named `""` shows an empty
   Bottleneck in the tables.
-- **May a scenario be refused, or cut a little more, if its exact plan would take gigabytes?** We
-  always find the exact plan, so a contrived farm can use up the memory (README.md, Speed).
 
 ## Rules that must always hold
 1. No cable carries more than its limit.
@@ -33,6 +16,17 @@
    far as their turbines' minimums and their other cables allow.
 
 ## Other rules
+- Fractions describe the grid during the outage, and none is negative. So a cable with a limit of 0
+  stops every farm that still has a fraction above 0 on it.
+- Equal ranks are cut by equal percentages of what they could give.
+- A newer farm may run on room that an older one can't use, because another cable holds it back, its
+  turbines' minimums don't fit, or what's left is too little for one more of its kilowatts.
+- A farm is never lifted to its minimum at a peer's cost, since no farm should pay for another's
+  turbines. Say X and Y are peers, Z is newer, each can give 1,000 kW, and X's minimum is 900. Behind
+  1,798 kW, X gets 0, Y 1,000 and Z 798.
+- A turbine that an even share would put below its minimum keeps running, if its farm's other
+  turbines can take the rest of the cut.
+- The plan is always exact, even if a contrived farm takes gigabytes (README.md, Speed).
 - Each turbine, in listed order, keeps running if its farm's allowance can still be met with it. So
   among like turbines the last ones stop first, and the planner can rotate stops by reordering them.
 - Running turbines give their minimums, and share the rest of the allowance in proportion to the
