@@ -43,5 +43,4 @@
   cut, names no cable, and doesn't count toward its farm's full output.
 - A scenario is refused whole if a field is missing, unknown or repeated, if two farms or two of a
   farm's turbines have one name, or if a farm crosses a cable that has no limit. Names are compared
-  exactly, so `A` and `a` are different cables. A program that uses the library reads the JSON
-  itself, and only refuses an unknown field if it reads with `json.decode_strict`.
+  exactly, so `A` and `a` are different cables.

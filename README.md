@@ -60,8 +60,27 @@ exact.
 ## The library
 
 Add src/curtailment to your program with `stet add PATH/src/curtailment wind/curtailment`. Its entry
-is `plan`, which does no input or output. Scenarios and plans can be read and written as JSON. Read
-with `json.decode_strict`, since `json.decode` skips an unknown field. Or build a scenario in code:
+is `plan`, which does no input or output. The command calls `read_scenario` and then `plan`, so a
+program that does the same gets the same plans, refusals and messages:
+
+```stet
+import io
+import json
+import wind/curtailment
+
+fn main() -> u8 {
+  source = io.read("outage.json")
+  plan = curtailment.plan(curtailment.read_scenario(source)) catch e {
+    Console.print("refused: {e}")
+    return 1
+  }
+
+  Console.print(json.encode(plan))
+  0
+}
+```
+
+`json.encode` writes a scenario too. Or build a scenario in code:
 
 ```stet
 import time

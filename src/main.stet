@@ -9,7 +9,7 @@ import cli
 import io
 import json
 import system
-import ./curtailment/curtailment { Scenario }
+import ./curtailment/curtailment
 import ./report
 
 // Decides which wind farms must reduce their output when shared cables are limited.
@@ -23,9 +23,7 @@ Options is cli.Cli { file as "FILE" }
 fn main() -> u8 {
   options = cli.read<Options>("curtail") catch e { return cli.report(e) }
   input = io.reader_or_stdin(options.file?.path()).read_all() catch e { return complain(2, "{e}") }
-
-  // A strict read keeps a misspelled field or a repeated cable from going unnoticed.
-  scenario = json.decode_strict<Scenario>(input) catch e { return complain(1, "{e}") }
+  scenario = curtailment.read_scenario(input) catch e { return complain(1, "{e}") }
   plan = curtailment.plan(scenario) catch e { return complain(1, "{e}") }
   output = if options.json { json.pretty(json.encode(plan)) + "\n" } else { report.tables(plan) }
   io.with_stdout(add => add(output)) catch e { return complain(3, "output was lost: {e}") }

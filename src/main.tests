@@ -131,3 +131,37 @@ test "a name can't put a control character on the screen" with scenarios {
     expect printed.exit_code == 0 and not printed.stdout.has(27)
   })
 }
+
+// One farm behind two cables. The parameters are North's, as they're written in the JSON.
+fn skua(fraction: Str = "0.5", limit: Str = "1000") -> Text {
+  `{"cable_limits_kw": {"South": 9000, "North": LIMIT}, "farms": [{"name": "Skua", "connected": "2021-09-15", "fractions": {"South": 0.5, "North": FRACTION}, "turbines": [{"name": "S1", "available_kw": 6000, "minimum_kw": 0}]}]}`
+    .replace("LIMIT", limit)
+    .replace("FRACTION", fraction)
+}
+
+// Returns the library's plan, and expects the command to print the same one.
+fn plan_of(source: Str) -> curtailment.Plan {
+  plan = curtailment.plan(curtailment.read_scenario(source))
+  expect run_command("--json", input: source)
+    == CommandResult { stdout: json.pretty(json.encode(plan)) + "\n" }
+  plan
+}
+
+// Returns the library's refusal, and expects the command to give the same one, and no plan.
+fn refusal_of(source: Str) -> Text? {
+  _ = curtailment.plan(curtailment.read_scenario(source)) catch e {
+    expect run_command("", input: source)
+      == CommandResult { exit_code: 1, stderr: "curtail: {e}\n" }
+    return "{e}"
+  }
+
+  none
+}
+
+test "the library reads a scenario as the command does" with scenarios {
+  with_tool(() => {
+    expect plan_of(skua()).farms[0].allowance_kw == 2000
+    expect refusal_of(skua().replace(`"farms"`, `"notes": "", "farms"`))
+      == "line 1: the name at column 53 isn't allowed here"
+  })
+}

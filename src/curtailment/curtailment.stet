@@ -1,5 +1,5 @@
 // Decides which wind farms must reduce their output when shared cables are limited. Describe the
-// grid in a Scenario, and pass it to `plan`.
+// grid in a Scenario, or read one with `read_scenario`, and pass it to `plan`.
 
 pub module
 
@@ -11,6 +11,7 @@ import ./dispatch
 import ./fairness { fair_share_keeps_up, has_fair_share, keeps_up }
 import ./ledger { Ledger }
 import ./ranks
+import ./reading
 import ./rules { is_held_back, load, load_per_kw, units_per_kw }
 import ./scenario as input
 import ./totals { can_give }
@@ -46,6 +47,10 @@ pub data CableLoad { name: Text, limit_kw: Int, load_kw: Int }
 
 pub spec fn Plan.allowances(self) -> [Int] { @farms.map(farm => farm.allowance_kw) }
 pub spec fn FarmPlan.targets(self) -> [Int] { @turbines.map(turbine => turbine.target_kw) }
+
+// Reads a scenario from JSON, as the command does. It's `plan` that checks the names and the farms'
+// sizes, since a scenario that's built in code needs that too.
+pub fn read_scenario(source: [u8]) -> Scenario fails json.Error { reading.read_scenario(source) }
 
 pub fn plan(scenario: Scenario) -> Plan fails Problem {
   claim terminates
