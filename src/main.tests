@@ -165,3 +165,43 @@ test "the library reads a scenario as the command does" with scenarios {
       == "line 1: the name at column 53 isn't allowed here"
   })
 }
+
+fn allowance_of(source: Str) -> Int { plan_of(source).farms[0].allowance_kw }
+
+test "a long fraction is rounded up, and the plan and its loads go by that" with scenarios {
+  with_tool(() => {
+    plan = plan_of(skua("0.3333333333333333"))
+    expect plan.farms[0].allowance_kw == 2999 and plan.farms[0].bottleneck == "North"
+    expect plan.cables.map(cable => cable.load_kw) == [1500, 1000]
+  })
+}
+
+test "any digit but 0 rounds a fraction up, however far out it is" with scenarios {
+  with_tool(() => {
+    expect allowance_of(skua("0.1000000000000000", "500")) == 5000
+    expect allowance_of(skua("0.1000000001", "500")) == 4999
+    expect allowance_of(skua("0.1" + "0".repeat(40) + "1", "500")) == 4999
+  })
+}
+
+test "a fraction may have an exponent, or round up to 1" with scenarios {
+  larger = skua("SHARE", "1").replace("9000", "90000").replace("6000", "60000")
+  with_tool(() => {
+    expect allowance_of(larger.replace("SHARE", "3.3333333333333335e-05")) == 29_999
+    expect allowance_of(larger.replace("SHARE", "0.9999999999")) == 1
+  })
+}
+
+test "zero stays zero, and the least fraction above it still counts" with scenarios {
+  with_tool(() => {
+    for zero in [
+      "0.0000000000000000", "-0.0", "0e99999999999999999999", "-0E-99999999999999999999",
+    ] {
+      uncut = plan_of(skua(zero, "0")).farms[0]
+      expect uncut.allowance_kw == 6000 and uncut.bottleneck is none
+    }
+
+    stopped = plan_of(skua("0.000000001", "0")).farms[0]
+    expect stopped.allowance_kw == 0 and stopped.bottleneck == "North"
+  })
+}
