@@ -1,0 +1,61 @@
+import ./samples { SmallScenario }
+import ./scenario { Fraction, NinePlaces }
+
+fn fraction_from(written: Str) -> Fraction? {
+  source = `{"cable_limits_kw": {}, "farms": [{"name": "F", "connected": "2020-01-01", "fractions": {"A": FRACTION}, "turbines": []}]}`
+  scenario = read_scenario(source.replace("FRACTION", written)) catch _ { return none }
+  scenario.farms[0].fractions["A"]
+}
+
+const billion = 1_000_000_000
+
+type Billionths = Int where 0 <= it <= 2 * billion
+type ZeroCount = Int where 0 <= it <= 60
+
+// A number whose digits after the ninth place are `zeros` zeros and then those of `tail`.
+data LongNumber { is_negative: Bool, billionths: Billionths, zeros: ZeroCount, tail: u64 }
+
+type Exponent = Int where -100 <= it <= 100
+
+fn LongNumber.written(self, exponent: Exponent) -> Text {
+  padding = "0".repeat(100)
+  digits = "{padding}{@billionths.zero_pad(10)}{"0".repeat(@zeros)}{@tail}{padding}"
+  point = padding.size + 1 - exponent
+  whole = digits[min(digits.skip(0, "0"), point - 1)..point]
+  var text = "{whole}.{digits[point..]}".without_trailing_zeros()
+  if @is_negative { text = "-{text}" }
+  if exponent != 0 { text += "e{exponent}" }
+  text
+}
+
+fn LongNumber.expected(self) -> Fraction? {
+  if @billionths == 0 and @tail == 0 { return 0 }
+  if @is_negative or @billionths == 0 { return none }
+  Fraction.of(NinePlaces.units(@billionths + if @tail > 0 { 1 } else { 0 }))
+}
+
+test "a fraction is rounded up or refused by its value, however it's written" (
+  drawn: LongNumber,
+  exponent: Exponent,
+) {
+  for billionths in [drawn.billionths, 0, 1, billion - 1, billion, billion + 1] {
+    for tail in [drawn.tail, 0] {
+      number = LongNumber { ..drawn, billionths, tail }
+      expect fraction_from(number.written(exponent)) == number.expected()
+    }
+  }
+}
+
+test "a fraction may be in quotes" (number: LongNumber, exponent: Exponent) {
+  expect fraction_from(json.quote(number.written(exponent))) == number.expected()
+}
+
+test "what's in the quotes has to be a JSON number" {
+  expect fraction_from(`"\u0030.5"`) == 0.5
+  expect fraction_from(json.quote(each("", ".5", "+0.5", "00.5", "1.", " 0.5", "NaN"))) is none
+}
+
+test "a scenario that's written as JSON reads back, in the same order" (sample: SmallScenario) {
+  source = json.encode(sample.build())
+  expect json.encode(read_scenario(source)) == source
+}
