@@ -1,13 +1,11 @@
 # Notes
 
 ## Open questions about the spec
-- **Should a fraction with over nine places be rounded up?** We refuse it, and so refuse the
-  0.3333333333333333 that many programs write for a third. Rounding up would overload no cable.
 - **Should a blank name be refused?** We accept it, so a cut for a cable named `""` shows an empty
   Bottleneck in the tables.
 
 ## Rules that must always hold
-1. No cable carries more than its limit.
+1. No cable carries more than its limit, by the fractions as I wrote them or by the rounded ones.
 2. My farm is never cut for a cable that it doesn't load, and every cut names its cable.
 3. Each of my turbines is either stopped, or between its minimum and its available output.
 4. My turbines' targets add up to my farm's allowance, in whole kilowatts.
@@ -44,3 +42,4 @@
 - A scenario is refused whole if a field is missing, unknown or repeated, if two farms or two of a
   farm's turbines have one name, or if a farm crosses a cable that has no limit. Names are compared
   exactly, so `A` and `a` are different cables.
+- A fraction may be in quotes, as in `"0.5"`, and is then read just as it is without them.

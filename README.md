@@ -52,8 +52,12 @@ A scenario looks like this:
 }
 ```
 
-`fractions` says how much of the farm's power crosses each cable **during the outage**. Each is from
-0 to 1, with up to nine decimal places, and they needn't add up to 1, since cables may be in series.
+`fractions` says how much of the farm's power crosses each cable **during the outage**. They needn't
+add up to 1, since cables may be in series. Each is 0, or from 0.000000001 to 1, with any number of
+places and with or without an exponent. It's rounded up to nine places, from its digits as written,
+and the plan and its loads go by that. One between 0 and 0.000000001 is refused, since it may be
+only noise, and to round it up could stop a whole farm.
+
 Power is in whole kilowatts, up to 1,000,000,000 for a cable or a farm, which keeps the arithmetic
 exact.
 
@@ -80,7 +84,8 @@ fn main() -> u8 {
 }
 ```
 
-`json.encode` writes a scenario too. Or build a scenario in code:
+`json.encode` writes a scenario too, but don't read one with `json.decode` or `json.decode_strict`,
+which refuse a long fraction. Or build a scenario in code, with fractions of up to nine places:
 
 ```stet
 import time
@@ -127,14 +132,19 @@ with no limit or a farm over a terawatt, and it always refuses those. For every 
   ranges. Each is less than a kilowatt from its exact share.
 - Each turbine's status (`full`, `reduced`, `stopped` or `low_wind`) agrees with its target and wind.
 
-The proofs start from a `Scenario` and stop at a `Plan`. They set no limit on time or memory, so a
+Those proofs start from a `Scenario` and stop at a `Plan`. They set no limit on time or memory, so a
 large enough scenario can still run out of either (see Speed).
+
+The rounding is proved by itself. Given a positive fraction's digits and exponent, it's accepted
+just if it's from 0.000000001 to 1, and becomes the least nine-place number that isn't below it.
 
 ## What's only tested
 
 - Which cable is named when several hold a farm back. This is compared with a slow model that raises
   the farms a step at a time, on farms from a few kilowatts to nearly a terawatt.
 - Which of a farm's turbines get the odd kilowatts when their shares are rounded.
+- Finding a fraction's sign, digits and exponent in the JSON, and so that no cable is overloaded by
+  the fractions as they were written.
 - Which problem a refusal names, and its wording.
 - Reading JSON, printing the plan, and the command's exit codes. The command isn't proved to be free
   of panics, so its overflow and indexes are checked at run time.

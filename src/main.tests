@@ -43,8 +43,8 @@ test "a bad scenario is refused with its reason, and no plan" with scenarios {
     expect_refusal("0.5", "-0.5", `"farms[0].fractions.*": must be 0 to 1`)
     expect_refusal(
       "0.5",
-      "0.1234567891",
-      `"farms[0].fractions.*": must have at most 9 digits after the point`,
+      "0.0000000009",
+      `"farms[0].fractions.*": is too small: write 0, or at least 0.000000001`,
     )
     expect_refusal("300", `300, "A": 9`, `"cable_limits_kw.*": appears twice`)
     expect_refusal("300", "-1", `"cable_limits_kw.*": must be 0 to 1000000000`)

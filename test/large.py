@@ -1,6 +1,7 @@
 #!/usr/bin/env python3
 """Runs the built program on large scenarios, and checks each printed plan against the rules."""
 import json
+import math
 import os
 import random
 import subprocess
@@ -28,7 +29,8 @@ def make_scenario(farm_count, turbine_count, cable_count, year_count, make_turbi
     farms, wanted = [], Counter()
     for n in range(farm_count):
         turbines = [{"name": f"T{t}", **make_turbine()} for t in range(turbine_count)]
-        fractions = {cable: round(rng.random(), 9) for cable in rng.sample(cables, 3)}
+        places = 9 if n % 2 else 17
+        fractions = {cable: round(rng.random(), places) for cable in rng.sample(cables, 3)}
         for cable, fraction in fractions.items():
             wanted[cable] += fraction * sum(turbine["available_kw"] for turbine in turbines)
         connected = f"{1990 + rng.randrange(year_count)}-01-01"
@@ -66,7 +68,7 @@ def check(source, seconds=None):
     assert len(plan["farms"]) == len(scenario["farms"])
     assert any("bottleneck" in planned for planned in plan["farms"])
 
-    loads = Counter()
+    loads, loads_as_written = Counter(), Counter()
     for farm, planned in zip(scenario["farms"], plan["farms"]):
         targets = [turbine["target_kw"] for turbine in planned["turbines"]]
         assert len(targets) == len(farm["turbines"]) and sum(targets) == planned["allowance_kw"]
@@ -76,12 +78,14 @@ def check(source, seconds=None):
             if low <= high and target < high:
                 assert farm["fractions"][given["bottleneck"]] > 0
         for cable, fraction in farm["fractions"].items():
-            loads[cable] += fraction * sum(targets)
+            loads[cable] += Fraction(math.ceil(fraction * 10**9), 10**9) * sum(targets)
+            loads_as_written[cable] += fraction * sum(targets)
 
     assert len(plan["cables"]) == len(scenario["cable_limits_kw"])
     for cable in plan["cables"]:
         limit = scenario["cable_limits_kw"][cable["name"]]
         assert cable["load_kw"] - 1 < loads[cable["name"]] <= cable["load_kw"] <= limit
+        assert loads_as_written[cable["name"]] <= limit
 
 
 check(make_scenario(1_000, 150, 200, 40, ordinary_turbine))
