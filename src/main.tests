@@ -205,3 +205,43 @@ test "zero stays zero, and the least fraction above it still counts" with scenar
     expect stopped.allowance_kw == 0 and stopped.bottleneck == "North"
   })
 }
+
+test "a fraction's refusal names its farm and its cable" with scenarios {
+  too_small = "is too small: write 0, or at least 0.000000001"
+  (fraction, reason) = each(
+    ("1.2", "must be 0 to 1"),
+    ("1.0000000000000002", "must be 0 to 1"),
+    ("1e99999999999999999999", "must be 0 to 1"),
+    ("-0.1", "must be 0 to 1"),
+    ("-1e-17", "must be 0 to 1"),
+    ("1e-17", too_small),
+    ("0.0000000009", too_small),
+    ("1e-99999999999999999999", too_small),
+    ("null", "is null"),
+    (`{"a": 1, "a": 2}`, "must be a number"),
+    (`0.5, "North": 0.5`, "appears twice"),
+  )
+  with_tool(() => {
+    expect refusal_of(skua(fraction)) == `the fraction of farm "Skua" on cable "North" ` + reason
+  })
+}
+
+test "a limit's refusal names its cable" with scenarios {
+  (limit, reason) = each(
+    ("-5", "must be 0 to 1000000000"),
+    ("1000.5", "must be a whole number"),
+    ("1000000001", "must be 0 to 1000000000"),
+    (`1000, "North": 1000`, "appears twice"),
+  )
+  with_tool(() => {
+    expect refusal_of(skua(limit: limit)) == `the limit of cable "North" ` + reason
+  })
+}
+
+test "a fraction's refusal gives the position of a farm with no usable name" with scenarios {
+  name = each("", `"name": "",`, `"name": "\t",`, `"name": 5,`, `"name": null,`)
+  source = skua("1.2").replace(`"name": "Skua",`, "").replace(`"turbines"`, name + `"turbines"`)
+  with_tool(() => {
+    expect refusal_of(source) == `the fraction of farms[0] on cable "North" must be 0 to 1`
+  })
+}
