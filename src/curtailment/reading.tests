@@ -59,3 +59,55 @@ test "a scenario that's written as JSON reads back, in the same order" (sample: 
   source = json.encode(sample.build())
   expect json.encode(read_scenario(source)) == source
 }
+
+fn refusal_of(source: Str) -> Text? {
+  _ = read_scenario(source) catch e { return "{e}" }
+  none
+}
+
+type Fault = negative | too_large | null | list | repeated
+type Position = Int where 0 <= it <= 11
+
+// An object of limits or fractions, in which only `cable` is at fault.
+fn with_fault(fault: Fault, cable: Str, at: Position) -> Text {
+  name = json.quote(cable)
+  var members = List.filled_by(11, number => "\"other {number}\": 1")
+  members.insert(at, match fault {
+    :negative => "{name}: -1"
+    :too_large => "{name}: 1000000001"
+    :null => "{name}: null"
+    :list => "{name}: [1]"
+    :repeated => "{name}: 1, \"between\": 1, {name}: 1"
+  })
+
+  "\{" + members.join(", ") + "}"
+}
+
+// The name comes last, so it hasn't been read when a fraction is refused.
+fn farm_json(name: Str, fractions_json: Str) -> Text {
+  `{"connected": "2020-01-01", "turbines": [], "fractions": `
+    + fractions_json
+    + `, "name": `
+    + json.quote(name)
+    + "}"
+}
+
+test "a refusal has the whole names of the cable and the farm, whatever and wherever they are" (
+  fault: Fault,
+  name: Text,
+  cable_at: Position,
+  farm_at: Position,
+) {
+  for ending in [name, name + `."]\`.repeat(50)] {
+    (cable, farm) = ("C{ending}", "F{ending}")
+    faulty = with_fault(fault, cable, cable_at)
+    expect refusal_of(`{"farms": [], "cable_limits_kw": ` + faulty + "}") is some(message)
+      and message.starts_with("the limit of cable \"{cable}\" ")
+
+    var farms = List.filled_by(11, number => farm_json("other {number}", `{"A": 1}`))
+    farms.insert(farm_at, farm_json(farm, faulty))
+    expect refusal_of(`{"cable_limits_kw": {}, "farms": [` + farms.join(", ") + "]}")
+        is some(message)
+      and message.starts_with("the fraction of farm \"{farm}\" on cable \"{cable}\" ")
+  }
+}
