@@ -61,6 +61,9 @@ only noise, and to round it up could stop a whole farm.
 Power is in whole kilowatts, up to 1,000,000,000 for a cable or a farm, which keeps the arithmetic
 exact.
 
+A refused limit or fraction is named, as in `the fraction of farm "Skua" on cable "North" must be 0
+to 1`. A farm with no usable name is given by its position, where `farms[0]` is the first.
+
 ## The library
 
 Add src/curtailment to your program with `stet add PATH/src/curtailment wind/curtailment`. Its entry

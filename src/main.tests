@@ -39,15 +39,15 @@ fn expect_refusal(from: Str, to: Str, message: Str) {
 
 test "a bad scenario is refused with its reason, and no plan" with scenarios {
   with_tool(() => {
-    expect_refusal("0.5", "1.5", `"farms[0].fractions.*": must be 0 to 1`)
-    expect_refusal("0.5", "-0.5", `"farms[0].fractions.*": must be 0 to 1`)
+    expect_refusal("0.5", "1.5", `the fraction of farm "West" on cable "A" must be 0 to 1`)
+    expect_refusal("0.5", "-0.5", `the fraction of farm "West" on cable "A" must be 0 to 1`)
     expect_refusal(
       "0.5",
       "0.0000000009",
-      `"farms[0].fractions.*": is too small: write 0, or at least 0.000000001`,
+      `the fraction of farm "West" on cable "A" is too small: write 0, or at least 0.000000001`,
     )
-    expect_refusal("300", `300, "A": 9`, `"cable_limits_kw.*": appears twice`)
-    expect_refusal("300", "-1", `"cable_limits_kw.*": must be 0 to 1000000000`)
+    expect_refusal("300", `300, "A": 9`, `the limit of cable "A" appears twice`)
+    expect_refusal("300", "-1", `the limit of cable "A" must be 0 to 1000000000`)
     expect_refusal("400", "400.5", `"farms[0].turbines[0].minimum_kw": must be a whole number`)
     expect_refusal("05-01", "02-30", `"farms[0].connected": must be a date, such as 2026-01-02`)
     expect_refusal(`"fractions": {"A": 0.5},`, "", `"farms[0].fractions": is needed`)
@@ -243,5 +243,14 @@ test "a fraction's refusal gives the position of a farm with no usable name" wit
   source = skua("1.2").replace(`"name": "Skua",`, "").replace(`"turbines"`, name + `"turbines"`)
   with_tool(() => {
     expect refusal_of(source) == `the fraction of farms[0] on cable "North" must be 0 to 1`
+  })
+}
+
+test "of two faults in the JSON, the first is reported" with scenarios {
+  with_tool(() => {
+    expect refusal_of(skua("2").replace(`"turbines"`, `"fractions": {}, "turbines"`))
+      == `the fraction of farm "Skua" on cable "North" must be 0 to 1`
+    expect refusal_of(skua("2").replace("09-15", "09-31"))
+      == `"farms[0].connected": must be a date, such as 2026-01-02`
   })
 }

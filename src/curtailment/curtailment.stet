@@ -23,6 +23,7 @@ pub type Scenario = input.Scenario
 pub type Farm = input.Farm
 pub type Fraction = input.Fraction
 pub type Problem = input.Problem
+pub type ReadError = reading.ReadError
 pub type Turbine = turbines.Turbine
 pub type Kilowatts = turbines.Kilowatts
 
@@ -50,7 +51,7 @@ pub spec fn FarmPlan.targets(self) -> [Int] { @turbines.map(turbine => turbine.t
 
 // Reads a scenario from JSON, as the command does. It's `plan` that checks the names and the farms'
 // sizes, since a scenario that's built in code needs that too.
-pub fn read_scenario(source: [u8]) -> Scenario fails json.Error { reading.read_scenario(source) }
+pub fn read_scenario(source: [u8]) -> Scenario fails ReadError { reading.read_scenario(source) }
 
 pub fn plan(scenario: Scenario) -> Plan fails Problem {
   claim terminates

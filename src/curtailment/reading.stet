@@ -28,9 +28,31 @@ FractionInput is Json {
   }
 }
 
-pub fn read_scenario(source: [u8]) -> Scenario fails json.Error {
+// A farm's `position` counts from 0, and it has no `name` here if that's missing or blank.
+pub type ReadError =
+  | bad_limit(cable: Text, reason: Text)
+  | bad_fraction(position: Int, name: Text?, cable: Text, reason: Text)
+  | malformed(json.Error)
+
+pub ReadError is Shown {
+  fn text(self) -> Text {
+    match self {
+      :bad_limit(cable, reason) => "the limit of cable \"{cable}\" {reason}"
+      :bad_fraction(position, name, cable, reason) => {
+        farm = if name is some(given) { "farm \"{given}\"" } else { "farms[{position}]" }
+        "the fraction of {farm} on cable \"{cable}\" {reason}"
+      }
+      :malformed(error) => "{error}"
+    }
+  }
+}
+
+pub fn read_scenario(source: [u8]) -> Scenario fails ReadError {
   // A strict read keeps a misspelled field or a repeated cable from going unnoticed.
-  ScenarioInput { cable_limits_kw, farms } = json.decode_strict<ScenarioInput>(source)
+  ScenarioInput { cable_limits_kw, farms } = json.decode_strict<ScenarioInput>(source) catch e {
+    fail cable_at_fault(source, e.path) else :malformed(e)
+  }
+
   var scenario = Scenario { cable_limits_kw, farms: [] }
   for farm in take farms { scenario.farms.push(farm.into_farm()) }
   scenario
@@ -40,4 +62,52 @@ fn FarmInput.into_farm(take self) -> Farm {
   FarmInput { name, connected, fractions: given, turbines } = take self
   fractions = Map.of_pairs(given.map((cable, fraction) => (cable, fraction.rounded)))
   Farm { name, connected, fractions, turbines }
+}
+
+// Returns none unless `path` is that of a limit or a fraction. The path can't supply the names: it
+// lacks the farm's, and has the cable's with its escapes, cut to 100 bytes.
+fn cable_at_fault(source: [u8], path: Str) -> ReadError? {
+  if path.starts_with("cable_limits_kw.") {
+    doc = try parse_leniently(source)
+    (cable, reason) = try first_refused<Kilowatts>(try first_member(doc.root(), "cable_limits_kw"))
+    return :bad_limit(cable, reason)
+  }
+
+  (farm_path, rest) = path.cut_text("].fractions.")
+  if rest is none { return none }
+  position = try (try farm_path.strip_prefix("farms[")).to_int()
+  doc = try parse_leniently(source)
+  farm = (try first_member(doc.root(), "farms")).item(position)
+  (cable, reason) = try first_refused<FractionInput>(try first_member(farm, "fractions"))
+  :bad_fraction(position, usable_name(farm), cable, reason)
+}
+
+fn parse_leniently(source: [u8]) -> json.Doc? {
+  options = json.Options { allow_duplicates: true, keep_deeper_raw: true }
+  json.parse_with(source, options) catch _ { return none }
+}
+
+// If a name is repeated, the strict read saw the first, and `Node.at` would find the last.
+fn first_member(object: json.Node, name: Str) -> json.Node? {
+  for member in try object.as_object() {
+    if member.name == name { return member.value }
+  }
+
+  none
+}
+
+// Finds the first cable that's repeated or whose value isn't a T, and returns it with the reason.
+fn first_refused<T: Json + Owned>(cables: json.Node) -> (Text, Text)? {
+  var seen = Set<Text>()
+  for cable in try cables.as_object() {
+    if not seen.add(cable.name) { return (cable.name, "appears twice") }
+    _ = cable.value.decode_strict<T>() catch e { return (cable.name, "{e.reason}") }
+  }
+
+  none
+}
+
+fn usable_name(farm: json.Node) -> Text? {
+  name = try farm.at("name").as_text()
+  if name.is_blank() { none } else { name }
 }
