@@ -254,3 +254,24 @@ test "of two faults in the JSON, the first is reported" with scenarios {
       == `"farms[0].connected": must be a date, such as 2026-01-02`
   })
 }
+
+test "a blank name is refused, as a cable's, a farm's or a turbine's" with scenarios {
+  blank = json.quote(each("", "   ", "\t"))
+  with_tool(() => {
+    expect refusal_of(skua().replace(`"North"`, blank)) == "a cable has a blank name"
+    expect refusal_of(skua(limit: "1000, {blank}: 5")) == "a cable has a blank name"
+    expect refusal_of(skua("0.5, {blank}: 0")) == `farm "Skua" crosses a cable with a blank name`
+    expect refusal_of(skua().replace(`"Skua"`, blank)) == "the farm at farms[0] has a blank name"
+    expect refusal_of(skua().replace(`"S1"`, blank))
+      == `farm "Skua" has a turbine with a blank name`
+  })
+}
+
+test "any other name keeps its white space" with scenarios {
+  with_tool(() => {
+    farm = plan_of(skua().replace("North", " North")).farms[0]
+    expect farm.allowance_kw == 2000 and farm.bottleneck == " North"
+    expect refusal_of(skua(`0.5, "North ": 0`))
+      == `farm "Skua" crosses "North ", which has no limit`
+  })
+}
