@@ -49,6 +49,17 @@ pub data CableLoad { name: Text, limit_kw: Int, load_kw: Int }
 pub spec fn Plan.allowances(self) -> [Int] { @farms.map(farm => farm.allowance_kw) }
 pub spec fn FarmPlan.targets(self) -> [Int] { @turbines.map(turbine => turbine.target_kw) }
 
+pub spec fn Plan.has_no_blank_name(self) -> Bool {
+  (every cable in @cables { not cable.name.is_blank() }) and every farm in @farms {
+    are_named(farm.name, farm.bottleneck)
+      and every turbine in farm.turbines { are_named(turbine.name, turbine.bottleneck) }
+  }
+}
+
+spec fn are_named(name: Text, bottleneck: Text?) -> Bool {
+  not name.is_blank() and if bottleneck is some(cable) { not cable.is_blank() }
+}
+
 // Reads a scenario from JSON, as the command does. It's `plan` that checks the names and the farms'
 // sizes, since a scenario that's built in code needs that too.
 pub fn read_scenario(source: [u8]) -> Scenario fails ReadError { reading.read_scenario(source) }
@@ -57,6 +68,9 @@ pub fn plan(scenario: Scenario) -> Plan fails Problem {
   claim terminates
   claim succeeds == scenario.is_valid()
   claim if succeeds { result.farms.size == scenario.farms.size }
+
+  // No name in the plan is blank, so a farm that's cut can't pass for one that isn't.
+  claim if succeeds { result.has_no_blank_name() }
 
   // No cable is overloaded.
   claim if succeeds {
