@@ -1,8 +1,7 @@
 # Notes
 
 ## Open questions about the spec
-- **Should a blank name be refused?** We accept it, so a cut for a cable named `""` shows an empty
-  Bottleneck in the tables.
+None.
 
 ## Rules that must always hold
 1. No cable carries more than its limit, by the fractions as I wrote them or by the rounded ones.
@@ -12,6 +11,7 @@
 5. My farm is never cut to make room for a newer one, nor by more than its bottleneck needs.
 6. Farms that were connected on the same day share a cut, in proportion to what they could give, as
    far as their turbines' minimums and their other cables allow.
+7. No plan has a blank name in it.
 
 ## Other rules
 - Fractions describe the grid during the outage, and none is negative. So a cable with a limit of 0
@@ -43,3 +43,5 @@
   farm's turbines have one name, or if a farm crosses a cable that has no limit. Names are compared
   exactly, so `A` and `a` are different cables.
 - A fraction may be in quotes, as in `"0.5"`, and is then read just as it is without them.
+- White space in a name is any of Unicode's, such as a no-break space. The zero-width U+200B to
+  U+200D, U+2060 and U+FEFF count too, since a name of only those looks just as blank.

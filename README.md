@@ -61,6 +61,9 @@ only noise, and to round it up could stop a whole farm.
 Power is in whole kilowatts, up to 1,000,000,000 for a cable or a farm, which keeps the arithmetic
 exact.
 
+A cable, a farm or a turbine can't have a blank name: one that's empty or only white space. Other
+names are kept and compared exactly, so `" North"` isn't `"North"`.
+
 A refused limit or fraction is named, as in `the fraction of farm "Skua" on cable "North" must be 0
 to 1`. A farm with no usable name is given by its position, where `farms[0]` is the first.
 
@@ -113,9 +116,11 @@ fn main() {
 
 ## What's proved
 
-`plan` ends, and doesn't panic, on every scenario. It refuses one only for a repeated name, a cable
-with no limit or a farm over a terawatt, and it always refuses those. For every plan that it returns:
+`plan` ends, and doesn't panic, on every scenario. It refuses one only for a blank or repeated name,
+a cable with no limit or a farm over a terawatt, and it always refuses those. For every plan that it
+returns:
 
+- No farm, turbine, cable or bottleneck has a blank name.
 - No cable carries more than its limit, and its reported load is its true load, rounded up.
 - Each turbine is stopped, or between its minimum and its available output.
 - A farm's turbine targets add up to its allowance.

@@ -30,6 +30,10 @@ pub type Problem =
   | repeated_turbine(farm: Text, turbine: Text)
   | unknown_cable(farm: Text, cable: Text)
   | farm_too_large(farm: Text)
+  | blank_cable
+  | crosses_blank_cable(farm: Text)
+  | blank_farm(position: Int)  // The first farm's position is 0.
+  | blank_turbine(farm: Text)
 
 pub Problem is Shown {
   fn text(self) -> Text {
@@ -38,18 +42,25 @@ pub Problem is Shown {
       :repeated_turbine(farm, turbine) => "farm \"{farm}\" has two turbines named \"{turbine}\""
       :unknown_cable(farm, cable) => "farm \"{farm}\" crosses \"{cable}\", which has no limit"
       :farm_too_large(farm) => "farm \"{farm}\" can give more than {max_kw.with_commas()} kW"
+      :blank_cable => "a cable has a blank name"
+      :crosses_blank_cable(farm) => "farm \"{farm}\" crosses a cable with a blank name"
+      :blank_farm(position) => "the farm at farms[{position}] has a blank name"
+      :blank_turbine(farm) => "farm \"{farm}\" has a turbine with a blank name"
     }
   }
 }
 
 pub spec fn Scenario.is_valid(self) -> Bool {
-  are_distinct(@farms.map(farm => farm.name)) and every farm in @farms { @admits(farm) }
+  (every cable, _ in @cable_limits_kw { not cable.is_blank() })
+    and are_distinct(@farms.map(farm => farm.name))
+    and every farm in @farms { not farm.name.is_blank() and @admits(farm) }
 }
 
 pub spec fn Scenario.admits(self, farm: Farm) -> Bool {
   are_distinct(farm.turbines.map(turbine => turbine.name))
+    and (every turbine in farm.turbines { not turbine.name.is_blank() })
     and full_output(farm.turbines) <= max_kw
-    and every cable, _ in farm.fractions { @cable_limits_kw.has(cable) }
+    and every cable, _ in farm.fractions { not cable.is_blank() and @cable_limits_kw.has(cable) }
 }
 
 spec fn are_distinct(names: [Text]) -> Bool {
@@ -61,6 +72,8 @@ spec fn are_distinct(names: [Text]) -> Bool {
 pub fn Scenario.check(self) fails Problem {
   claim succeeds == @is_valid()
 
+  if @cable_limits_kw.any((cable, _) => cable.is_blank()) { fail :blank_cable }
+  if @farms.find_where(farm => farm.name.is_blank()) is some(at) { fail :blank_farm(at) }
   if first_repeat(@farms.map(farm => farm.name)) is some(name) { fail :repeated_farm(name) }
   for farm in @farms { @check_farm(farm) }
 }
@@ -68,12 +81,15 @@ pub fn Scenario.check(self) fails Problem {
 fn Scenario.check_farm(self, farm: Farm) fails Problem {
   claim succeeds == @admits(farm)
 
+  if farm.turbines.any(turbine => turbine.name.is_blank()) { fail :blank_turbine(farm.name) }
   if first_repeat(farm.turbines.map(turbine => turbine.name)) is some(name) {
     fail :repeated_turbine(farm.name, name)
   }
 
   if farm.full_kw() > max_kw { fail :farm_too_large(farm.name) }
   for cable, _ in farm.fractions {
+    if cable.is_blank() { fail :crosses_blank_cable(farm.name) }
+
     // To skip a misspelled cable would leave the real one unprotected.
     if not @cable_limits_kw.has(cable) { fail :unknown_cable(farm.name, cable) }
   }

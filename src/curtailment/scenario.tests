@@ -26,3 +26,17 @@ test "a farm may give a terawatt and no more" {
   huge.turbines.append([Turbine { ..turbine(0, 1), name: "U" }])
   expect grid([], [huge]).check() fails :farm_too_large("Huge")
 }
+
+test "a name that's empty or only white space is refused in a scenario that's built in code" {
+  blank: Text = each("", "   ", "\t", "\r\n", "\u{a0}", "\u{3000} ", "\u{200b}")
+  gannet = farm("Gannet", 2010, 9, [("A", 1)])
+  skua = farm("Skua", 2020, 9, [(blank, 1)])
+  expect grid([("A", 5), (blank, 5)], [gannet, skua]).check() fails :blank_cable
+  expect grid([("A", 5), (blank, 5)], [gannet]).check() fails :blank_cable
+  expect grid([("A", 5)], [gannet, skua]).check() fails :crosses_blank_cable("Skua")
+  expect grid([("A", 5)], [gannet, farm(blank, 2020, 9, [])]).check() fails :blank_farm(1)
+
+  var tern = farm("Tern", 2020, 9, [])
+  tern.turbines.push(Turbine { ..turbine(0, 1), name: blank })
+  expect grid([("A", 5)], [gannet, tern]).check() fails :blank_turbine("Tern")
+}
