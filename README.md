@@ -90,6 +90,8 @@ fn main() -> u8 {
 }
 ```
 
+That program's package.stet needs `may read outage.json`.
+
 `json.encode` writes a scenario too, but don't read one with `json.decode` or `json.decode_strict`,
 which refuse a long fraction. Or build a scenario in code, with fractions of up to nine places:
 
@@ -143,16 +145,17 @@ returns:
 Those proofs start from a `Scenario` and stop at a `Plan`. They set no limit on time or memory, so a
 large enough scenario can still run out of either (see Speed).
 
-The rounding is proved by itself. Given a positive fraction's digits and exponent, it's accepted
-just if it's from 0.000000001 to 1, and becomes the least nine-place number that isn't below it.
+The rounding has a proof of its own, which starts from a positive fraction's digits and exponent.
+The fraction is accepted if, and only if, it's from 0.000000001 to 1, and it becomes the least
+nine-place number that isn't below it.
 
 ## What's only tested
 
 - Which cable is named when several hold a farm back. This is compared with a slow model that raises
   the farms a step at a time, on farms from a few kilowatts to nearly a terawatt.
 - Which of a farm's turbines get the odd kilowatts when their shares are rounded.
-- Finding a fraction's sign, digits and exponent in the JSON, and so that no cable is overloaded by
-  the fractions as they were written.
+- Finding a fraction's sign, digits and exponent in the JSON. So the rule that no cable is
+  overloaded is proved for the rounded fractions, and tested for the fractions as they were written.
 - Which problem a refusal names, and its wording.
 - Reading JSON, printing the plan, and the command's exit codes. The command isn't proved to be free
   of panics, so its overflow and indexes are checked at run time.
