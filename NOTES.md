@@ -1,7 +1,13 @@
 # Notes
 
 ## Open questions about the spec
-None.
+- Does rule 9 mean that the running turbines can meet the allowance all together? It's read that
+  way, since otherwise one has to stop. When one does, the queue decides, and it may start an idle
+  turbine although some of the running ones would have done. Say A (600 kW), B and C (500 each) are
+  running, D (400) is idle, and each is only on or off. For 1,000 kW, with A first in the queue, B
+  and C stop and D starts.
+- Should a period be able to start after the year 9999? Its start couldn't be written in the form
+  that's asked for, so the outage is refused.
 
 ## Rules that must always hold
 1. No cable carries more than its limit, by the fractions as I wrote them or by the rounded ones.
@@ -12,6 +18,11 @@ None.
 6. Farms that were connected on the same day share a cut, in proportion to what they could give, as
    far as their turbines' minimums and their other cables allow.
 7. No plan has a blank name in it.
+8. Every period of an outage keeps rules 1 to 7, with the allowances, bottlenecks and loads of its
+   scenario planned alone.
+9. If the turbines that were running, and still have wind, can meet my farm's allowance, no turbine
+   with a minimum is started, or stopped except for low wind.
+10. The farms' losses and the cables' add up to the same.
 
 ## Other rules
 - Fractions describe the grid during the outage, and none is negative. So a cable with a limit of 0
@@ -25,8 +36,9 @@ None.
 - A turbine that an even share would put below its minimum keeps running, if its farm's other
   turbines can take the rest of the cut.
 - The plan is always exact, even if a contrived farm takes gigabytes (README.md, Speed).
-- Each turbine, in listed order, keeps running if its farm's allowance can still be met with it. So
-  among like turbines the last ones stop first, and the planner can rotate stops by reordering them.
+- In a scenario that's planned alone, each turbine, in listed order, keeps running if its farm's
+  allowance can still be met with it. So among like turbines the last ones stop first. In an outage,
+  the queue decides (README.md).
 - Running turbines give their minimums, and share the rest of the allowance in proportion to the
   widths of their ranges. What's rounded off one turbine's share is carried to the next in the list.
 - Within a rank, the farms rise together as a percentage of their full output. One whose next step
@@ -45,3 +57,13 @@ None.
 - A fraction may be in quotes, as in `"0.5"`, and is then read just as it is without them.
 - White space in a name is any of Unicode's, such as a no-break space. The zero-width U+200B to
   U+200D, U+2060 and U+FEFF count too, since a name of only those looks just as blank.
+- A fraction that a period changes keeps its place among the farm's, and one that the farm gains goes
+  last. That order settles a tie between bottlenecks.
+- A period's changes are made together, so only their result has to keep a farm within a terawatt.
+- A change that names an unknown farm is refused even if it has no values, as in `"Tern": {}`.
+- `minutes` are written as kilowatts are, so `60.0` and `6e1` are refused. No field may be null.
+- `start` is an RFC 3339 time, so it needs its seconds. A fraction of a second is kept, to nine
+  places, and shows in every period's start.
+- A turbine with no minimum is `stopped` if its share comes to 0 kW, which counts in the account and
+  the queue as any stop does.
+- `lost_kwh_by_cable` is in the scenario's order of cables, and keeps a loss that rounds to 0.
