@@ -1,4 +1,7 @@
 // Splits a farm's allowance among its turbines.
+
+part rotation
+
 import ./totals { Totals, can_give }
 import ./turbines { Kilowatts, Turbine, can_follow, full_output, max_kw }
 
@@ -51,8 +54,7 @@ spec fn range_at(turbine: Turbine, target: Int) -> Range {
   }
 }
 
-// Returns a target for each turbine. Those that run give their minimums, and share the rest in
-// proportion to the widths of their ranges.
+// Returns a target for each turbine. Each in listed order runs if it can.
 pub fn targets(turbines: [Turbine], allowance: Kilowatts) -> List<Int> {
   proved require full_output(turbines) <= max_kw, can_give(turbines, allowance, allowance)
   claim can_follow(turbines, result)
@@ -60,11 +62,20 @@ pub fn targets(turbines: [Turbine], allowance: Kilowatts) -> List<Int> {
   claim stop_only_as_needed(turbines, result)
   claim share_by_range(turbines, result)
 
-  ranges = choose_ranges(turbines, turbines.size, Totals.of([]), allowance, allowance)
-  extras = split(allowance - combined(ranges).low, ranges.map(range => range.high - range.low))
-  given = List.filled_by(ranges.size, at => ranges[at].low + extras[at])
+  ranges =
+    choose_ranges(turbines, turbines.size, turbines.size, Totals.of([]), allowance, allowance)
+  given = share_out(allowance, ranges)
   prove ranges_of(turbines, given) == ranges
   given
+}
+
+// The turbines that run give their minimums, and share the rest in proportion to the widths of
+// their ranges.
+fn share_out(allowance: Kilowatts, ranges: [Range]) -> List<Int> {
+  proved require least(ranges) <= allowance <= most(ranges) <= max_kw
+
+  extras = split(allowance - combined(ranges).low, ranges.map(range => range.high - range.low))
+  List.filled_by(ranges.size, at => ranges[at].low + extras[at])
 }
 
 // The targets that a turbine may be given. A stopped turbine's range holds only 0.
@@ -78,6 +89,10 @@ fn running(turbine: Turbine) -> Range {
   } else {
     stopped
   }
+}
+
+fn range_if(runs: Bool, turbine: Turbine) -> Range {
+  if runs { running(turbine) } else { stopped }
 }
 
 spec fn least(ranges: [Range]) -> Int { ranges.sum(range => range.low) }
@@ -94,13 +109,14 @@ fn combined(ranges: [Range]) -> Range {
 
 // Decides which of the first `count` turbines run, so that all the turbines can give a total from
 // `low` to `high`. `later` has the totals of the rest. Each turbine in turn runs if those after it
-// can still make up the difference.
+// can still make up the difference. From `first_idle` on, each stays stopped if they can.
 //
 // It works by halves because a plain loop would have to keep the totals of every tail of the list,
 // which can take gigabytes for turbines that are only ever on or off.
 fn choose_ranges(
   turbines: [Turbine],
   count: Size,
+  first_idle: Size,
   later: Totals,
   low: Int,
   high: Int,
@@ -118,17 +134,23 @@ fn choose_ranges(
   claim can_give(turbines[count..], low - most(result), high - least(result))
   claim are_stops_needed(turbines, result, low, high)
 
-  all_running = turbines[..count].map(running)
-  by_all = combined(all_running)
-  if later.has_between(low - by_all.high, high - by_all.low) { return all_running }
-  if count <= 1 { return [stopped] }
+  preferred = List.filled_by(count, at => range_if(at < first_idle, turbines[at]))
+  by_all = combined(preferred)
+  if later.has_between(low - by_all.high, high - by_all.low) { return preferred }
+  if count <= 1 { return [range_if(first_idle == 0, turbines[0])] }
 
   half = count / 2
   after_half = later.including_first(turbines[half..], count - half)
-  front = choose_ranges(turbines, half, after_half, low, high)
+  front = choose_ranges(turbines, half, first_idle, after_half, low, high)
   by_front = combined(front)
-  back =
-    choose_ranges(turbines[half..], count - half, later, low - by_front.high, high - by_front.low)
+  back = choose_ranges(
+    turbines[half..],
+    count - half,
+    max(first_idle - half, 0),
+    later,
+    low - by_front.high,
+    high - by_front.low,
+  )
   front + back
 }
 

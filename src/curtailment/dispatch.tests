@@ -93,3 +93,23 @@ test "running turbines share in proportion to their ranges, at any size" (
     }
   }
 }
+
+fn on(stopped_minutes: Int = 0) -> History { History { stopped_minutes } }
+fn off(stopped_minutes: Int = 0) -> History { History { was_off: true, stopped_minutes } }
+
+test "the turbine that's been stopped longest is the last to stop, and the first to start" {
+  three = List.filled(3, turbine(400, 1000))
+  expect targets_after([on(), on(), on(60)], three, 1000) == [500, 0, 500]
+  expect targets_after([off(30), off(60), off(60)], three, 900) == [0, 900, 0]
+}
+
+test "an idle turbine starts only if it's needed, and one with no minimum is never idle" {
+  turbines = [turbine(400, 1000), turbine(400, 1000), turbine(0, 600)]
+  expect targets_after([off(60), on(), off()], turbines, 1000) == [0, 700, 300]
+  expect targets_after([off(60), on(), off()], turbines, 1700) == [700, 700, 300]
+}
+
+test "once a turbine has to stop, the queue may start another to keep its first one running" {
+  turbines = [turbine(600, 600), turbine(500, 500), turbine(500, 500), turbine(400, 400)]
+  expect targets_after([on(), on(), on(), off()], turbines, 1000) == [600, 0, 0, 400]
+}

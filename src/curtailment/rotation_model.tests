@@ -1,0 +1,91 @@
+// A slow and obvious choice of which turbines run, in the owner's words. It shares no logic with
+// the library.
+import ./dispatch { History, targets, targets_after }
+import ./samples { SmallTurbines, every_total, turbines_of }
+import ./turbines { Turbine }
+
+type Choice = undecided | runs | stops
+
+// Tries both choices for each turbine that's undecided.
+fn can_still_meet(allowance: Int, turbines: [Turbine], choices: [Choice]) -> Bool {
+  var sums: List<(Int, Int)> = [(0, 0)]
+  for at, turbine in turbines {
+    with_it = sums.map(((low, high)) => (low + turbine.minimum_kw, high + turbine.available_kw))
+    match choices[at] {
+      :undecided => sums += with_it
+      :runs => sums = with_it
+      :stops => {}
+    }
+  }
+
+  sums.any(((low, high)) => low <= allowance <= high)
+}
+
+fn choose(histories: [History], turbines: [Turbine], allowance: Int) -> List<Choice> {
+  var choices = turbines.map(turbine => if turbine.available_kw < max(turbine.minimum_kw, 1) {
+    Choice.stops
+  } else {
+    Choice.undecided
+  })
+
+  idle = List.filled_by(turbines.size, at => turbines[at].minimum_kw > 0 and histories[at].was_off)
+  queue = List
+    .filled_by(turbines.size, at => at)
+    .filter(at => choices[at] is :undecided)
+    .sorted_by(at => (-histories[at].stopped_minutes, at))
+  for at in queue.filter(at => not idle[at]) {
+    choices[at] = :runs
+    if not can_still_meet(allowance, turbines, choices) { choices[at] = :stops }
+  }
+
+  for at in queue.filter(at => idle[at]).reversed() {
+    choices[at] = :stops
+    if not can_still_meet(allowance, turbines, choices) { choices[at] = :runs }
+  }
+
+  choices
+}
+
+pub fn model_targets(histories: [History], turbines: [Turbine], allowance: Int) -> List<Int> {
+  var given = List.filled(turbines.size, 0), widths = List.filled(turbines.size, 0)
+  for at, choice in choose(histories, turbines, allowance) {
+    if choice is :stops { continue }
+    given[at] = turbines[at].minimum_kw
+    widths[at] = turbines[at].available_kw - turbines[at].minimum_kw
+  }
+
+  (rest, whole) = (allowance - given.sum(), widths.sum())
+  if whole == 0 { return given }
+  for at in 0..given.size {
+    given[at] += rest * widths[..at + 1].sum() / whole - rest * widths[..at].sum() / whole
+  }
+
+  given
+}
+
+type FewMinutes = Int where 0 <= it <= 2
+
+test "targets agree with the model, whatever the turbines have been through" (
+  samples: SmallTurbines,
+  were_off: [Bool; 6],
+  minutes: [FewMinutes; 6],
+) {
+  turbines = turbines_of(samples)
+  histories = List.filled_by(turbines.size, at => History {
+    was_off: were_off[at],
+    stopped_minutes: minutes[at],
+  })
+
+  for allowance in every_total(turbines) {
+    expect targets_after(histories, turbines, allowance)
+      == model_targets(histories, turbines, allowance)
+  }
+}
+
+test "with no history, the targets are those of a scenario alone" (samples: SmallTurbines) {
+  turbines = turbines_of(samples)
+  for allowance in every_total(turbines) {
+    expect targets_after(turbines.map(_ => History {}), turbines, allowance)
+      == targets(turbines, allowance)
+  }
+}
