@@ -1,6 +1,7 @@
 // Builders and small generated values that the library's tests share.
 import random
 import time
+import ./outage { Minutes, Outage, Period }
 import ./scenario { Farm, Fraction, Scenario }
 import ./turbines { Kilowatts, Turbine }
 
@@ -127,4 +128,37 @@ pub fn large_scenario(seed: u64, bulk: Bulk) -> Scenario {
   }
 
   built
+}
+
+// Skua is behind North, and has three turbines that each run from 400 to 1,000 kW.
+pub fn skua() -> Scenario {
+  turbines = List.filled_by(3, at => Turbine { ..turbine(400, 1000), name: "S{at + 1}" })
+  grid([("North", 3000)], [Farm { ..farm("Skua", 2021, 0, [("North", 1)]), turbines }])
+}
+
+pub fn outage_of(
+  take scenario: Scenario,
+  take periods: List<Period>,
+  start: Str = "2027-03-01T06:00:00Z",
+) -> Outage {
+  Outage {
+    scenario,
+    start: time.Timestamp.parse(start) catch _ { panic("that's a time") },
+    periods,
+  }
+}
+
+pub fn north(limit_kw: Kilowatts, minutes: Minutes = 60) -> Period {
+  Period { minutes, cable_limits_kw: Map.of_pairs([("North", limit_kw)]) }
+}
+
+// A change to one value of one farm.
+pub fn change<T: Owned + Copy>(
+  farm_name: Str,
+  name: Str,
+  take value: T,
+) -> Map<Text, Map<Text, T>> {
+  var changes = Map<Text, Map<Text, T>>()
+  changes.get_or_insert(farm_name, Map())[name] = value
+  changes
 }
