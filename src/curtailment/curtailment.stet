@@ -1,20 +1,24 @@
 // Decides which wind farms must reduce their output when shared cables are limited. Describe the
-// grid in a Scenario, or read one with `read_scenario`, and pass it to `plan`.
+// grid in a Scenario, or read one with `read_scenario`, and pass it to `plan`. For a whole
+// Outage, there's `plan_outage`.
 
 pub module
+
+part periods
 
 must not panic
 must terminate
 
 import json { Json }
-import ./dispatch
+import time
+import ./dispatch { History }
 import ./fairness { fair_share_keeps_up, has_fair_share, keeps_up }
 import ./ledger { Ledger }
+import ./outage as outages
 import ./ranks
 import ./reading
 import ./rules { is_held_back, load, load_per_kw, units_per_kw }
 import ./scenario as input
-import ./totals { can_give }
 import ./turbines { any_cut_shows, can_follow, full_output, max_kw }
 
 pub type NinePlaces = input.NinePlaces
@@ -26,6 +30,12 @@ pub type Problem = input.Problem
 pub type ReadError = reading.ReadError
 pub type Turbine = turbines.Turbine
 pub type Kilowatts = turbines.Kilowatts
+
+pub type Outage = outages.Outage
+pub type Period = outages.Period
+pub type Minutes = outages.Minutes
+pub type OutageProblem = outages.OutageProblem
+pub type PeriodProblem = outages.PeriodProblem
 
 // Farms, turbines and cables are in the scenario's order.
 pub data Plan is Json { farms: List<FarmPlan>, cables: List<CableLoad> }
@@ -131,7 +141,8 @@ pub fn plan(scenario: Scenario) -> Plan fails Problem {
         and planned.bottleneck == ledger.bottlenecks[done]
     }
 
-    farms.push(plan_farm(farm, ledger.allowances[at], ledger.bottlenecks[at]))
+    targets = dispatch.targets(farm.turbines, ledger.allowances[at])
+    farms.push(plan_farm(farm, ledger.allowances[at], ledger.bottlenecks[at], targets))
   }
 
   prove farms.map(farm => farm.allowance_kw) == ledger.allowances
@@ -139,10 +150,14 @@ pub fn plan(scenario: Scenario) -> Plan fails Problem {
 }
 
 pub spec fn FarmPlan.is_plan_for(self, farm: Farm) -> Bool {
+  @keeps_rules_for(farm) and dispatch.stop_only_as_needed(farm.turbines, @targets())
+}
+
+// What holds however it was decided which turbines run.
+pub spec fn FarmPlan.keeps_rules_for(self, farm: Farm) -> Bool {
   @name == farm.name
     and can_follow(farm.turbines, @targets())
     and @targets().sum() == @allowance_kw
-    and dispatch.stop_only_as_needed(farm.turbines, @targets())
     and dispatch.share_by_range(farm.turbines, @targets())
     and @full_kw == full_output(farm.turbines)
     and (@bottleneck is not none) == (@allowance_kw < @full_kw)
@@ -172,14 +187,13 @@ pub spec fn Status.describes(self, turbine: Turbine, target_kw: Int) -> Bool {
   }
 }
 
-fn plan_farm(farm: Farm, allowance_kw: Kilowatts, bottleneck: Text?) -> FarmPlan {
+fn plan_farm(farm: Farm, allowance_kw: Kilowatts, bottleneck: Text?, targets: [Int]) -> FarmPlan {
   proved require full_output(farm.turbines) <= max_kw
-  proved require can_give(farm.turbines, allowance_kw, allowance_kw)
+  proved require can_follow(farm.turbines, targets), targets.sum() == allowance_kw
+  proved require dispatch.share_by_range(farm.turbines, targets)
   proved require (bottleneck is not none) == (allowance_kw < full_output(farm.turbines))
-  claim result.is_plan_for(farm)
+  claim result.keeps_rules_for(farm) and result.targets() == targets
   claim result.allowance_kw == allowance_kw and result.bottleneck == bottleneck
-
-  targets = dispatch.targets(farm.turbines, allowance_kw)
 
   // If a turbine is cut then so is its farm, which therefore has a bottleneck for it to name.
   proof any_cut_shows(farm.turbines, targets)

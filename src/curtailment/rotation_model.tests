@@ -1,7 +1,8 @@
 // A slow and obvious choice of which turbines run, in the owner's words. It shares no logic with
 // the library.
+import ./curtailment { PeriodPlan, plan, plan_outage }
 import ./dispatch { History, targets, targets_after }
-import ./samples { SmallTurbines, every_total, turbines_of }
+import ./samples { SmallScenario, SmallTurbines, every_total, turbines_of }
 import ./turbines { Turbine }
 
 type Choice = undecided | runs | stops
@@ -46,7 +47,7 @@ fn choose(histories: [History], turbines: [Turbine], allowance: Int) -> List<Cho
   choices
 }
 
-pub fn model_targets(histories: [History], turbines: [Turbine], allowance: Int) -> List<Int> {
+fn model_targets(histories: [History], turbines: [Turbine], allowance: Int) -> List<Int> {
   var given = List.filled(turbines.size, 0), widths = List.filled(turbines.size, 0)
   for at, choice in choose(histories, turbines, allowance) {
     if choice is :stops { continue }
@@ -87,5 +88,40 @@ test "with no history, the targets are those of a scenario alone" (samples: Smal
   for allowance in every_total(turbines) {
     expect targets_after(turbines.map(_ => History {}), turbines, allowance)
       == targets(turbines, allowance)
+  }
+}
+
+fn history_from(earlier: [PeriodPlan], farm: Int, turbine: Int) -> History {
+  History {
+    was_off: earlier.last() is some(last)
+      and last.plan.farms[farm].turbines[turbine].target_kw == 0,
+    stopped_minutes: earlier
+      .filter(period => period.plan.farms[farm].turbines[turbine].status is :stopped)
+      .sum(period => Int(period.minutes)),
+  }
+}
+
+test "each period is its scenario's own plan, with the model's targets" (
+  sample: SmallScenario,
+  seed: u64,
+) {
+  outage = sample.outage(seed)
+  periods = plan_outage(outage).periods
+  expect periods.size == outage.periods.size
+  var scenario = outage.scenario
+  for done, period in periods {
+    scenario = outage.periods[done].applied_to(scenario)
+    alone = plan(scenario)
+    expect period.plan.cables == alone.cables
+    for at, farm in scenario.farms {
+      planned = period.plan.farms[at]
+      expect planned.allowance_kw == alone.farms[at].allowance_kw
+      expect planned.bottleneck == alone.farms[at].bottleneck
+
+      histories =
+        List.filled_by(farm.turbines.size, turbine => history_from(periods[..done], at, turbine))
+      expect planned.turbines.map(turbine => turbine.target_kw)
+        == model_targets(histories, farm.turbines, planned.allowance_kw)
+    }
   }
 }

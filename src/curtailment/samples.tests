@@ -162,3 +162,30 @@ pub fn change<T: Owned + Copy>(
   changes.get_or_insert(farm_name, Map())[name] = value
   changes
 }
+
+// Up to eight periods, each of which changes some of the limits, fractions and available outputs.
+pub fn SmallScenario.outage(self, seed: u64) -> Outage {
+  var rng = random.new(seed), built = outage_of(@build(), [])
+  for _ in 0..=rng.below(8) {
+    var period = Period { minutes: [1, 10, 30, 30, 60][rng.below(5)] }
+    for cable in cable_names {
+      if rng.below(2) == 0 { period.cable_limits_kw[cable] = rng.below(30) }
+      for each_farm in built.scenario.farms {
+        if rng.below(8) > 0 { continue }
+        fraction = SmallFraction.all[rng.below(SmallFraction.all.size)].value
+        period.fractions.get_or_insert(each_farm.name, Map())[cable] = fraction
+      }
+    }
+
+    for each_farm in built.scenario.farms {
+      for each_turbine in each_farm.turbines {
+        if rng.below(4) > 0 { continue }
+        period.available_kw.get_or_insert(each_farm.name, Map())[each_turbine.name] = rng.below(16)
+      }
+    }
+
+    built.periods.push(period)
+  }
+
+  built
+}

@@ -1,0 +1,52 @@
+// Plans an outage, one period after another.
+
+part of curtailment
+
+pub data OutagePlan is Json { periods: List<PeriodPlan> }
+
+pub data PeriodPlan { start: time.Timestamp, minutes: Minutes, plan: Plan }
+
+pub fn plan_outage(outage: Outage) -> OutagePlan fails OutageProblem {
+  // A fault in the last period is found without the wait for the others' plans.
+  outage.check()
+
+  var scenario = outage.scenario, periods = List<PeriodPlan>(), elapsed = 0
+  var histories = scenario.farms.map(farm => List.filled(farm.turbines.size, History {}))
+  for period in outage.periods {
+    start = outage.time_after(elapsed) else never
+    scenario = period.applied_to(scenario)
+    planned = plan_after(histories, scenario)
+    histories = List.filled_by(
+      histories.size,
+      at => histories_after(histories[at], planned.farms[at], period.minutes),
+    )
+    periods.push(PeriodPlan { start, minutes: period.minutes, plan: planned })
+    elapsed += period.minutes
+  }
+
+  OutagePlan { periods }
+}
+
+// There's a history for each turbine of each farm.
+fn plan_after(histories: [List<History>], scenario: Scenario) -> Plan {
+  proved require scenario.is_valid()
+
+  ledger = ranks.allocate(scenario)
+  var farms = List<FarmPlan>()
+  for at, farm in scenario.farms {
+    targets = dispatch.targets_after(histories[at], farm.turbines, ledger.allowances[at])
+    farms.push(plan_farm(farm, ledger.allowances[at], ledger.bottlenecks[at], targets))
+  }
+
+  Plan { farms, cables: cable_loads(ledger) }
+}
+
+fn histories_after(before: [History], farm: FarmPlan, minutes: Minutes) -> List<History> {
+  List.filled_by(before.size, at => history_after(before[at], farm.turbines[at], minutes))
+}
+
+fn history_after(before: History, turbine: TurbinePlan, minutes: Minutes) -> History {
+  var after = History { ..before, was_off: turbine.target_kw == 0 }
+  if turbine.status is :stopped { after.stopped_minutes += minutes }
+  after
+}
