@@ -4,11 +4,12 @@
 
 pub module
 
-part periods
+part account, periods
 
 must not panic
 must terminate
 
+import format
 import json { Json }
 import time
 import ./dispatch { History }

@@ -2,7 +2,12 @@
 
 part of curtailment
 
-pub data OutagePlan is Json { periods: List<PeriodPlan> }
+// Farms, turbines and cables are in the scenario's order.
+pub data OutagePlan is Json {
+  periods: List<PeriodPlan>,
+  farms: List<FarmAccount>,
+  cables: List<CableAccount>,
+}
 
 pub data PeriodPlan { start: time.Timestamp, minutes: Minutes, plan: Plan }
 
@@ -24,7 +29,9 @@ pub fn plan_outage(outage: Outage) -> OutagePlan fails OutageProblem {
     elapsed += period.minutes
   }
 
-  OutagePlan { periods }
+  farms = farm_accounts(outage.scenario, periods, histories)
+  cables = cable_accounts(outage.scenario, periods, farms)
+  OutagePlan { periods, farms, cables }
 }
 
 // There's a history for each turbine of each farm.
@@ -47,6 +54,10 @@ fn histories_after(before: [History], farm: FarmPlan, minutes: Minutes) -> List<
 
 fn history_after(before: History, turbine: TurbinePlan, minutes: Minutes) -> History {
   var after = History { ..before, was_off: turbine.target_kw == 0 }
-  if turbine.status is :stopped { after.stopped_minutes += minutes }
+  if turbine.status is :stopped {
+    after.stopped_minutes += minutes
+    if not before.was_off { after.stops += 1 }
+  }
+
   after
 }

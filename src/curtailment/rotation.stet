@@ -6,6 +6,7 @@ part of dispatch
 // What a turbine has been through in the outage so far.
 pub data History {
   was_off: Bool = false,  // its target in the period before was 0, for whatever reason
+  stops: Int = 0,
   stopped_minutes: Int = 0,
 }
 
