@@ -1,6 +1,6 @@
 // Decides which wind farms must reduce their output when shared cables are limited. Describe the
 // grid in a Scenario, or read one with `read_scenario`, and pass it to `plan`. For a whole
-// Outage, there's `plan_outage`.
+// Outage, there are `read_outage` and `plan_outage`.
 
 pub module
 
@@ -37,6 +37,8 @@ pub type Period = outages.Period
 pub type Minutes = outages.Minutes
 pub type OutageProblem = outages.OutageProblem
 pub type PeriodProblem = outages.PeriodProblem
+pub type OutageReadError = reading.OutageReadError
+pub type BadChange = reading.BadChange
 
 // Farms, turbines and cables are in the scenario's order.
 pub data Plan is Json { farms: List<FarmPlan>, cables: List<CableLoad> }

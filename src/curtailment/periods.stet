@@ -11,6 +11,10 @@ pub data OutagePlan is Json {
 
 pub data PeriodPlan { start: time.Timestamp, minutes: Minutes, plan: Plan }
 
+// Reads an outage from JSON, as the command does. It's `plan_outage` that checks the names, the
+// farms' sizes and the whole length, since an outage that's built in code needs that too.
+pub fn read_outage(source: [u8]) -> Outage fails OutageReadError { reading.read_outage(source) }
+
 pub fn plan_outage(outage: Outage) -> OutagePlan fails OutageProblem {
   // A fault in the last period is found without the wait for the others' plans.
   outage.check()

@@ -1,8 +1,12 @@
 // Reads a scenario from JSON.
+
+part reading_outage
+
 import format
 import json { Json }
 import time
 import ./fractions { read_fraction }
+import ./outage { Minutes, Outage, Period }
 import ./scenario { Farm, Fraction, Scenario }
 import ./turbines { Kilowatts, Turbine }
 
@@ -49,27 +53,37 @@ pub ReadError is Shown {
 
 pub fn read_scenario(source: [u8]) -> Scenario fails ReadError {
   // A strict read keeps a misspelled field or a repeated cable from going unnoticed.
-  ScenarioInput { cable_limits_kw, farms } = json.decode_strict<ScenarioInput>(source) catch e {
+  given = json.decode_strict<ScenarioInput>(source) catch e {
     fail cable_at_fault(source, e.path) else :malformed(e)
   }
 
+  given.into_scenario()
+}
+
+fn ScenarioInput.into_scenario(take self) -> Scenario {
+  ScenarioInput { cable_limits_kw, farms } = take self
   var scenario = Scenario { cable_limits_kw, farms: [] }
   for farm in take farms { scenario.farms.push(farm.into_farm()) }
   scenario
 }
 
 fn FarmInput.into_farm(take self) -> Farm {
-  FarmInput { name, connected, fractions: given, turbines } = take self
-  fractions = Map.of_pairs(given.map((cable, fraction) => (cable, fraction.rounded)))
-  Farm { name, connected, fractions, turbines }
+  FarmInput { name, connected, fractions, turbines } = take self
+  Farm { name, connected, fractions: as_rounded(fractions), turbines }
+}
+
+fn as_rounded(given: Map<Text, FractionInput>) -> Map<Text, Fraction> {
+  Map.of_pairs(given.map((cable, fraction) => (cable, fraction.rounded)))
 }
 
 // Returns none unless `path` is that of a limit or a fraction. The path can't supply the names: it
-// lacks the farm's, and has the cable's with its escapes, cut to 100 bytes.
-fn cable_at_fault(source: [u8], path: Str) -> ReadError? {
+// lacks the farm's, and has the cable's with its escapes, cut to 100 bytes. If the scenario is one
+// `field` of the source, the path starts inside that.
+fn cable_at_fault(source: [u8], path: Str, field: Str? = none) -> ReadError? {
   if path.starts_with("cable_limits_kw.") {
     doc = try parse_leniently(source)
-    (cable, reason) = try first_refused<Kilowatts>(try first_member(doc.root(), "cable_limits_kw"))
+    limits = try first_member(try scenario_node(doc, field), "cable_limits_kw")
+    (cable, reason) = try first_refused<Kilowatts>(limits)
     return :bad_limit(cable, reason)
   }
 
@@ -77,9 +91,13 @@ fn cable_at_fault(source: [u8], path: Str) -> ReadError? {
   if rest is none { return none }
   position = try (try farm_path.strip_prefix("farms[")).to_int()
   doc = try parse_leniently(source)
-  farm = (try first_member(doc.root(), "farms")).item(position)
+  farm = (try first_member(try scenario_node(doc, field), "farms")).item(position)
   (cable, reason) = try first_refused<FractionInput>(try first_member(farm, "fractions"))
   :bad_fraction(position, usable_name(farm), cable, reason)
+}
+
+fn scenario_node(doc: json.Doc, field: Str?) -> json.Node? {
+  if field is some(name) { first_member(doc.root(), name) } else { doc.root() }
 }
 
 fn parse_leniently(source: [u8]) -> json.Doc? {
@@ -96,12 +114,12 @@ fn first_member(object: json.Node, name: Str) -> json.Node? {
   none
 }
 
-// Finds the first cable that's repeated or whose value isn't a T, and returns it with the reason.
-fn first_refused<T: Json + Owned>(cables: json.Node) -> (Text, Text)? {
+// Finds the first name that's repeated or whose value isn't a T, and returns it with the reason.
+fn first_refused<T: Json + Owned>(object: json.Node) -> (Text, Text)? {
   var seen = Set<Text>()
-  for cable in try cables.as_object() {
-    if not seen.add(cable.name) { return (cable.name, "appears twice") }
-    _ = cable.value.decode_strict<T>() catch e { return (cable.name, "{e.reason}") }
+  for member in try object.as_object() {
+    if not seen.add(member.name) { return (member.name, "appears twice") }
+    _ = member.value.decode_strict<T>() catch e { return (member.name, "{e.reason}") }
   }
 
   none

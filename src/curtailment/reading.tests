@@ -111,3 +111,73 @@ test "a refusal has the whole names of the cable and the farm, whatever and wher
       and message.starts_with("the fraction of farm \"{farm}\" on cable \"{cable}\" ")
   }
 }
+
+test "an outage that's written as JSON reads back, in the same order" (
+  sample: SmallScenario,
+  seed: u64,
+) {
+  source = json.encode(sample.outage(seed))
+  expect json.encode(read_outage(source)) == source
+}
+
+// An outage whose period at `position` has these changes. Its neighbors have none.
+fn outage_json(changes: Str, position: Position = 1) -> Text {
+  var periods: List<Text> = List.filled(11, `{"minutes": 1}`)
+  periods.insert(position, `{"minutes": 1, ` + changes + "}")
+  `{"scenario": {"cable_limits_kw": {}, "farms": []}, "start": "2027-03-01T06:00:00Z", "periods": [`
+    + periods.join(", ")
+    + "]}"
+}
+
+fn outage_refusal_of(source: Str) -> Text? {
+  _ = read_outage(source) catch e { return "{e}" }
+  none
+}
+
+test "a period's fraction is rounded up, as a scenario's is" {
+  outage = read_outage(outage_json(`"fractions": {"Skua": {"South": 0.3333333333333333}}`))
+  expect outage.periods[1].fractions["Skua"]["South"] == 0.333333334
+}
+
+test "a refused change has its period and its whole names, whatever and wherever they are" (
+  fault: Fault,
+  drawn: Text,
+  name_at: Position,
+  period_at: Position,
+) {
+  for farm in ["", drawn, drawn + `."]\`.repeat(50)] {
+    name = farm + farm
+    faulty = with_fault(fault, name, name_at)
+    by_farm = `{"another farm": {"A": 1}, ` + "{json.quote(farm)}: {faulty}}"
+    for (changes, what) in [
+      (`"cable_limits_kw": ` + faulty, "limit of cable \"{name}\""),
+      (`"fractions": ` + by_farm, "fraction of farm \"{farm}\" on cable \"{name}\""),
+      (`"available_kw": ` + by_farm, "available output of turbine \"{name}\" of farm \"{farm}\""),
+    ] {
+      expect outage_refusal_of(outage_json(changes, period_at)) is some(message)
+        and message.starts_with("periods[{period_at}]: the {what} ")
+    }
+  }
+}
+
+test "a farm's changes are one object, given once" {
+  field = each("fractions", "available_kw")
+  (value, reason) = each(
+    (`{"A": 1}, "Skua": {"B": 1}`, "appears twice"),
+    ("1", "must be an object"),
+    ("null", "must be an object"),
+    ("[]", "must be an object"),
+  )
+  expect outage_refusal_of(outage_json("\"{field}\": \{\"Skua\": {value}}"))
+    == "periods[1]: in {field}, farm \"Skua\" {reason}"
+}
+
+test "an outage's scenario is refused in the same words as one alone" (fault: Fault) {
+  faulty = with_fault(fault, "North", 3)
+  for given in [
+    `{"farms": [], "cable_limits_kw": ` + faulty + "}",
+    `{"cable_limits_kw": {}, "farms": [` + farm_json("Skua", faulty) + "]}",
+  ] {
+    expect outage_refusal_of(`{"scenario": ` + given + "}") == refusal_of(given)
+  }
+}
