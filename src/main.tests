@@ -1,5 +1,6 @@
 // These tests run the real main on a simulated machine.
 import server/scenarios { CommandResult, run_command }
+import ./curtailment/samples
 
 const one_farm = `{"cable_limits_kw": {"A": 300}, "farms": [{"name": "West", "connected": "2020-05-01", "fractions": {"A": 0.5}, "turbines": [{"name": "W1", "available_kw": 1000, "minimum_kw": 400}]}]}`
 
@@ -273,5 +274,143 @@ test "any other name keeps its white space" with scenarios {
     expect farm.allowance_kw == 2000 and farm.bottleneck == " North"
     expect refusal_of(skua(`0.5, "North ": 0`))
       == `farm "Skua" crosses "North ", which has no limit`
+  })
+}
+
+const periods_example: [u8] = embed "../examples/periods.json"
+
+test "prints an outage's periods and its account as tables" with scenarios {
+  expected = """
+    Start                 Farm    Full kW  Allowance kW  Bottleneck
+    2027-03-01T06:00:00Z  Skua      4,000         1,000  North
+    2027-03-01T06:00:00Z  Gannet    3,000         3,000
+    2027-03-01T07:30:00Z  Skua      4,000         1,900  North
+    2027-03-01T07:30:00Z  Gannet    2,100         2,100
+    2027-03-01T08:00:00Z  Skua      4,000         3,000  South
+    2027-03-01T08:00:00Z  Gannet    2,100         2,100
+
+    Farm    Delivered kWh  Lost kWh
+    Skua            5,450     6,550
+    Gannet          7,650         0
+
+    Farm  Bottleneck  Lost kWh
+    Skua  North          5,550
+    Skua  South          1,000
+
+    Farm    Turbine  Stops  Stopped minutes
+    Skua    S1           0                0
+    Skua    S2           1              120
+    Gannet  G1           0                0
+
+    Cable  Lost kWh  Bottleneck minutes
+    North     5,550                 120
+    South     1,000                  60
+    """
+  with_tool(() => {
+    expect run_command("--outage", input: periods_example)
+      == CommandResult { stdout: expected + "\n" }
+  })
+}
+
+fn outage_with(periods: Str) -> Text {
+  `{"scenario": SCENARIO, "start": "2027-03-01T06:00:00Z", "periods": [PERIODS]}`
+    .replace("SCENARIO", json.encode(samples.skua()))
+    .replace("PERIODS", periods)
+}
+
+test "prints an outage's periods and its account as JSON" with scenarios {
+  var scenario = samples.skua()
+  scenario.cable_limits_kw["North"] = 1000
+  expected = [
+    `{"periods":[{"start":"2027-03-01T05:00:00Z","minutes":30,"plan":`,
+    json.encode(curtailment.plan(scenario)),
+    `}],"farms":[{"name":"Skua","delivered_kwh":500,"lost_kwh":1000,`,
+    `"lost_kwh_by_cable":{"North":1000},"turbines":[{"name":"S1","stops":0,"stopped_minutes":0},`,
+    `{"name":"S2","stops":0,"stopped_minutes":0},{"name":"S3","stops":1,"stopped_minutes":30}]}],`,
+    `"cables":[{"name":"North","lost_kwh":1000,"bottleneck_minutes":30}]}`,
+  ].join("")
+  source = outage_with(`{"minutes": 30, "cable_limits_kw": {"North": 1000}}`).replace("Z", "+01:00")
+  with_tool(() => {
+    expect run_command("--outage --json", input: source)
+      == CommandResult { stdout: json.pretty(expected) + "\n" }
+  })
+}
+
+test "the library plans an outage as the command does, whether it's read or built" with scenarios {
+  limits = [1000, 3000, 1000, 3000, 1000]
+  built =
+    curtailment.plan_outage(samples.outage_of(samples.skua(), limits.map(kw => samples.north(kw))))
+  period = `{"minutes": 60, "cable_limits_kw": {"North": LIMIT}}`
+  source = outage_with(limits.map(kw => period.replace("LIMIT", "{kw}")).join(", "))
+  expect curtailment.plan_outage(curtailment.read_outage(source)) == built
+  with_tool(() => {
+    expect run_command("--json --outage", input: source)
+      == CommandResult { stdout: json.pretty(json.encode(built)) + "\n" }
+  })
+}
+
+// Returns the library's refusal, and expects the command to give the same one, and no output.
+fn outage_refusal_of(source: Str) -> Text? {
+  _ = curtailment.plan_outage(curtailment.read_outage(source)) catch e {
+    expect run_command("--outage", input: source)
+      == CommandResult { exit_code: 1, stderr: "curtail: {e}\n" }
+    return "{e}"
+  }
+
+  none
+}
+
+test "a refused change is named, with its period" with scenarios {
+  s1 = `the available output of turbine "S1" of farm "Skua"`
+  with_tool(() => {
+    for (change, message) in [
+      (`"cable_limits_kw": {"East": 5}`, `the scenario has no cable "East"`),
+      (`"cable_limits_kw": {"North": -5}`, `the limit of cable "North" must be 0 to 1000000000`),
+      (
+        `"fractions": {"Skua": {"North": 1.2}}`,
+        `the fraction of farm "Skua" on cable "North" must be 0 to 1`,
+      ),
+      (`"fractions": {"Tern": {"North": 1}}`, `the scenario has no farm "Tern"`),
+      (`"available_kw": {"Skua": {"S9": 1}}`, `farm "Skua" has no turbine "S9"`),
+      (`"available_kw": {"Skua": {"S1": -1}}`, "{s1} must be 0 to 1000000000"),
+      (`"available_kw": {"Skua": {"S1": 1, "S1": 1}}`, "{s1} appears twice"),
+      (
+        `"available_kw": {"Skua": {"S1": 1000000000}}`,
+        `farm "Skua" can give more than 1,000,000,000 kW`,
+      ),
+    ] {
+      expect outage_refusal_of(outage_with(`{"minutes": 60}, {"minutes": 60, ` + change + "}"))
+        == "periods[1]: {message}"
+    }
+  })
+}
+
+test "a period needs its minutes, and can't have an unknown or repeated field" with scenarios {
+  with_tool(() => {
+    for (period, message) in [
+      (`{"minutes": 0}`, `"periods[1].minutes": must be 1 to 527040`),
+      (`{"minutes": 1.5}`, `"periods[1].minutes": must be a whole number`),
+      (`{"minutes": 527040}`, "periods[1]: the outage lasts over 366 days"),
+      (`{}`, `"periods[1].minutes": is needed`),
+      (`{"minutes": 1, "minutes": 1}`, `"periods[1].minutes": appears twice`),
+      (`{"minutes": 1, "fractions": null}`, `"periods[1].fractions": is null`),
+      (
+        `{"minutes": 1, "notes": ""}`,
+        `"periods[1]": line 1: the name at column 377 isn't allowed here`,
+      ),
+    ] {
+      expect outage_refusal_of(outage_with(`{"minutes": 1}, ` + period)) == message
+    }
+  })
+}
+
+test "an outage needs a period, and a start with Z or an offset" with scenarios {
+  source = outage_with(`{"minutes": 60}`)
+  with_tool(() => {
+    expect outage_refusal_of(outage_with("")) == "the outage has no period"
+    expect outage_refusal_of(source.replace(`"start": "2027-03-01T06:00:00Z",`, ""))
+      == `"start": is needed`
+    expect outage_refusal_of(source.replace("Z", ""))
+      == `"start": must be a date and time, such as 2026-01-02T03:04:05Z`
   })
 }
