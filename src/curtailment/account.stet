@@ -3,7 +3,7 @@
 
 part of curtailment
 
-pub data FarmAccount {
+pub data FarmAccount is Json {
   name: Text,
   delivered_kwh: Int,
   lost_kwh: Int,

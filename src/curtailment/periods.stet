@@ -9,7 +9,7 @@ pub data OutagePlan is Json {
   cables: List<CableAccount>,
 }
 
-pub data PeriodPlan { start: time.Timestamp, minutes: Minutes, plan: Plan }
+pub data PeriodPlan is Json { start: time.Timestamp, minutes: Minutes, plan: Plan }
 
 // Reads an outage from JSON, as the command does. It's `plan_outage` that checks the names, the
 // farms' sizes and the whole length, since an outage that's built in code needs that too.
