@@ -1,20 +1,33 @@
 // Splits a farm's allowance among its turbines.
 
-part rotation
+part rotation, proofs/rotation
 
-import ./totals { Totals, can_give }
+import ./totals { Totals, can_give, gives_in_any_order }
 import ./turbines { Kilowatts, Turbine, can_follow, full_output, max_kw }
 
 // A turbine that could run is stopped only if the allowance can't be met with it, given which of
 // the earlier ones run, and whatever the later ones do.
 pub spec fn stop_only_as_needed(turbines: [Turbine], targets: [Int]) -> Bool {
-  are_stops_needed(turbines, ranges_of(turbines, targets), targets.sum(), targets.sum())
+  are_stops_needed(
+    turbines,
+    ranges_of(turbines, targets),
+    turbines.size,
+    targets.sum(),
+    targets.sum(),
+  )
 }
 
-// The same, for the first few turbines' ranges and any total from `low` to `high`.
-spec fn are_stops_needed(turbines: [Turbine], ranges: [Range], low: Int, high: Int) -> Bool {
+// The same, for the first few turbines' ranges and any total from `low` to `high`. It leaves out
+// the turbines from `first_idle` on.
+spec fn are_stops_needed(
+  turbines: [Turbine],
+  ranges: [Range],
+  first_idle: Int,
+  low: Int,
+  high: Int,
+) -> Bool {
   ranges.size <= turbines.size and every at, range in ranges {
-    if range.high < turbines[at].minimum_kw <= turbines[at].available_kw {
+    if at < first_idle and range.high < turbines[at].minimum_kw <= turbines[at].available_kw {
       not can_give(
         turbines[at + 1..],
         low - most(ranges[..at]) - turbines[at].available_kw,
@@ -24,10 +37,28 @@ spec fn are_stops_needed(turbines: [Turbine], ranges: [Range], low: Int, high: I
   }
 }
 
+// Each of those runs only if no such total can be met without it.
+spec fn are_starts_needed(
+  turbines: [Turbine],
+  ranges: [Range],
+  first_idle: Int,
+  low: Int,
+  high: Int,
+) -> Bool {
+  ranges.size <= turbines.size and every at, range in ranges {
+    if at >= first_idle and range.high > 0 {
+      not can_give(turbines[at + 1..], low - most(ranges[..at]), high - least(ranges[..at]))
+    }
+  }
+}
+
 // Each running turbine gives its minimum, and a part of the rest of the allowance. That part is
 // less than a kilowatt from its exact share by the width of its range.
 pub spec fn share_by_range(turbines: [Turbine], targets: [Int]) -> Bool {
-  ranges = ranges_of(turbines, targets)
+  are_shares_of(ranges_of(turbines, targets), targets)
+}
+
+spec fn are_shares_of(ranges: [Range], targets: [Int]) -> Bool {
   rest = targets.sum() - least(ranges)
   whole = most(ranges) - least(ranges)
   whole == 0 or every at, range in ranges {
@@ -73,6 +104,9 @@ pub fn targets(turbines: [Turbine], allowance: Kilowatts) -> List<Int> {
 // their ranges.
 fn share_out(allowance: Kilowatts, ranges: [Range]) -> List<Int> {
   proved require least(ranges) <= allowance <= most(ranges) <= max_kw
+  claim result.size == ranges.size and result.sum() == allowance
+  claim every at, range in ranges { range.low <= result[at] <= range.high }
+  claim are_shares_of(ranges, result)
 
   extras = split(allowance - combined(ranges).low, ranges.map(range => range.high - range.low))
   List.filled_by(ranges.size, at => ranges[at].low + extras[at])
@@ -93,6 +127,16 @@ fn running(turbine: Turbine) -> Range {
 
 fn range_if(runs: Bool, turbine: Turbine) -> Range {
   if runs { running(turbine) } else { stopped }
+}
+
+// The turbines before `first_idle` run, and the rest stay stopped.
+fn preferred_ranges(turbines: [Turbine], first_idle: Size) -> List<Range> {
+  claim result.size == turbines.size and most(result) <= full_output(turbines)
+  claim every at, range in result { range == range_if(at < first_idle, turbines[at]) }
+
+  ranges = List.filled_by(turbines.size, at => range_if(at < first_idle, turbines[at]))
+  proof stay_within_full(turbines, ranges)
+  ranges
 }
 
 spec fn least(ranges: [Range]) -> Int { ranges.sum(range => range.low) }
@@ -128,13 +172,15 @@ fn choose_ranges(
   proved require low <= high and can_give(turbines, low, high)
   claim result.size == count and most(result) <= full_output(turbines[..count])
   claim every at, range in result {
-    range == running(turbines[at]) or (range == stopped and turbines[at].minimum_kw > 0)
+    range == running(turbines[at])
+      or (range == stopped and (at >= first_idle or turbines[at].minimum_kw > 0))
   }
 
   claim can_give(turbines[count..], low - most(result), high - least(result))
-  claim are_stops_needed(turbines, result, low, high)
+  claim are_stops_needed(turbines, result, first_idle, low, high)
+  claim are_starts_needed(turbines, result, first_idle, low, high)
 
-  preferred = List.filled_by(count, at => range_if(at < first_idle, turbines[at]))
+  preferred = preferred_ranges(turbines[..count], first_idle)
   by_all = combined(preferred)
   if later.has_between(low - by_all.high, high - by_all.low) { return preferred }
   if count <= 1 { return [range_if(first_idle == 0, turbines[0])] }
@@ -151,6 +197,7 @@ fn choose_ranges(
     low - by_front.high,
     high - by_front.low,
   )
+  proof needed_in_both_halves(turbines, front, back, first_idle, low, high)
   front + back
 }
 

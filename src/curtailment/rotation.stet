@@ -14,20 +14,65 @@ fn is_idle(turbine: Turbine, history: History) -> Bool {
   turbine.minimum_kw > 0 and history.was_off
 }
 
+// If the turbines that were running, and still have wind, can meet the allowance together, they're
+// the only ones with a minimum that run.
+pub spec fn spare_the_turbines(turbines: [Turbine], were_running: [Bool], targets: [Int]) -> Bool {
+  kept =
+    range_list(0, turbines.size).map(at => range_if(were_running.get(at) == true, turbines[at]))
+  not (least(kept) <= targets.sum() <= most(kept)) or every at, turbine in turbines {
+    if turbine.minimum_kw > 0 {
+      ((targets.get(at) else 0) > 0)
+        == (were_running.get(at) == true and turbine.minimum_kw <= turbine.available_kw)
+    }
+  }
+}
+
+// Each turbine in its turn stops only if it has to, or if it's idle, starts only if it has to.
+spec fn are_decided_in(turns: [Turn], turbines: [Turbine], targets: [Int]) -> Bool {
+  if not every turn in turns { 0 <= turn.at < turbines.size } { return false }
+  in_turn = turns.map(turn => turbines[turn.at])
+  chosen = turns.map(turn => ranges_of(turbines, targets)[turn.at])
+  first_idle = turns.count(turn => not turn.is_idle)
+  are_stops_needed(in_turn, chosen, first_idle, targets.sum(), targets.sum())
+    and are_starts_needed(in_turn, chosen, first_idle, targets.sum(), targets.sum())
+}
+
 // Returns a target for each turbine, given a history for each.
 pub fn targets_after(histories: [History], turbines: [Turbine], allowance: Kilowatts) -> List<Int> {
   proved require histories.size == turbines.size
   proved require full_output(turbines) <= max_kw, can_give(turbines, allowance, allowance)
+  claim can_follow(turbines, result)
+  claim result.sum() == allowance
+  claim share_by_range(turbines, result)
+  claim are_decided_in(turns_of(histories, turbines), turbines, result)
+  claim spare_the_turbines(turbines, histories.map(history => not history.was_off), result)
 
   turns = turns_of(histories, turbines)
   in_turn = turns.map(turn => turbines[turn.at])
-  first_idle = turns.partition_point(turn => not turn.is_idle)
+  first_idle = turns.count(turn => not turn.is_idle)
+  proof idle_come_last(turns)
+  proof reordered(turns, turbines)
+  proof gives_in_any_order(turbines, in_turn, allowance, allowance)
   chosen = choose_ranges(in_turn, in_turn.size, first_idle, Totals.of([]), allowance, allowance)
 
   // The odd kilowatts go by the listed order, and not by the queue's.
   var ranges = List.filled(turbines.size, stopped)
-  for done, turn in turns { ranges[turn.at] = chosen[done] }
-  share_out(allowance, ranges)
+  for done, turn in turns {
+    invariant every earlier in 0..done { ranges[turns[earlier].at] == chosen[earlier] }
+
+    ranges[turn.at] = chosen[done]
+  }
+
+  prove turns.map(turn => ranges[turn.at]) == chosen
+  proof add_up_in_any_order(turns, ranges)
+  prove every at, range in ranges {
+    range == running(turbines[at]) or (range == stopped and turbines[at].minimum_kw > 0)
+  }
+
+  given = share_out(allowance, ranges)
+  prove ranges_of(turbines, given) == ranges
+  proof deciding_in_turn_spares(histories, turbines, turns, given)
+  given
 }
 
 // A turbine's position in its farm's list, and what sets its turn to be decided.
@@ -44,8 +89,30 @@ fn Turn.comes_before(self, other: Turn) -> Bool {
   if @is_idle { other.is_queued_before(self) } else { @is_queued_before(other) }
 }
 
+// Each position below `count` has one turn.
+spec fn are_one_each(turns: [Turn], count: Int) -> Bool {
+  turns.size == count
+    and is_permutation(turns.map(turn => turn.at), range_list(0, count))
+    and (every turn in turns { 0 <= turn.at < count })
+    and (every at in 0..count {
+      any turn in turns { turn.at == at }
+    })
+    and turns.all_distinct(turn => turn.at)
+}
+
+spec fn are_turns_of(turns: [Turn], histories: [History], turbines: [Turbine]) -> Bool {
+  histories.size == turbines.size
+    and are_one_each(turns, turbines.size)
+    and turns.sorted((a, b) => a.comes_before(b))
+    and every turn in turns {
+      turn.is_idle == is_idle(turbines[turn.at], histories[turn.at])
+        and turn.stopped_minutes == histories[turn.at].stopped_minutes
+    }
+}
+
 fn turns_of(histories: [History], turbines: [Turbine]) -> List<Turn> {
   proved require histories.size == turbines.size
+  claim are_turns_of(result, histories, turbines)
 
   var turns = List.filled_by(turbines.size, at => Turn {
     at,
@@ -53,6 +120,10 @@ fn turns_of(histories: [History], turbines: [Turbine]) -> List<Turn> {
     stopped_minutes: histories[at].stopped_minutes,
   })
 
+  spec listed = turns
   turns.sort_with((a, b) => a.comes_before(b))
+  proof permutation_map(turns, listed, turn => turn.at)
+  proof permutation_distinct(turns, listed, turn => turn.at)
+  prove listed.map(turn => turn.at) == range_list(0, turbines.size)
   turns
 }

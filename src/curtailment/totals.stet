@@ -58,6 +58,42 @@ pub proof fn gives_up_to_full(turbines: [Turbine], low: Int, high: Int) {
   }
 }
 
+pub proof fn gives_in_any_order(turbines: [Turbine], reordered: [Turbine], low: Int, high: Int) {
+  require is_permutation(reordered, turbines)
+  claim can_give(reordered, low, high) == can_give(turbines, low, high)
+  claim full_output(reordered) == full_output(turbines)
+
+  permutation_size(reordered, turbines)
+  if turbines.size > 0 {
+    first = turbines[0]
+    at = reordered.find(first) else 0
+    prove at < reordered.size and reordered[at] == first
+    rest = reordered.without(at)
+    any_can_go_first(reordered, at, low, high)
+    gives_in_any_order(turbines[1..], rest, low, high)
+    gives_in_any_order(turbines[1..], rest, low - first.available_kw, high - first.minimum_kw)
+  }
+}
+
+proof fn any_can_go_first(turbines: [Turbine], at: Int, low: Int, high: Int) {
+  require 0 <= at < turbines.size
+  claim can_give(turbines, low, high)
+    == (can_give(turbines.without(at), low, high)
+      or (turbines[at].can_run()
+        and can_give(
+          turbines.without(at),
+          low - turbines[at].available_kw,
+          high - turbines[at].minimum_kw,
+        )))
+
+  if at > 0 {
+    first = turbines[0]
+    prove turbines.without(at)[1..] == turbines[1..].without(at - 1)
+    any_can_go_first(turbines[1..], at - 1, low, high)
+    any_can_go_first(turbines[1..], at - 1, low - first.available_kw, high - first.minimum_kw)
+  }
+}
+
 // The most that the turbines can give without going over `ceiling`.
 pub spec fn best_total(turbines: [Turbine], ceiling: Int) -> Int {
   claim result == 0 or (0 < result <= ceiling and can_give(turbines, result, result))
