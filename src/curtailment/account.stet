@@ -34,6 +34,20 @@ pub CableAccount is Json {
 
 data CableFields is Json { name: Text, lost_kwh: i128, bottleneck_minutes: Int }
 
+spec fn minutes_of(periods: [PeriodPlan]) -> Int { periods.sum(period => period.minutes) }
+
+// What keeps the account's sums from overflowing, and its lookups from failing.
+spec fn can_add_up(periods: [PeriodPlan], scenario: Scenario) -> Bool {
+  minutes_of(periods) <= max_minutes and every period in periods { period.plan.is_within(scenario) }
+}
+
+spec fn Plan.is_within(self, scenario: Scenario) -> Bool {
+  @farms.size == scenario.farms.size and every farm in @farms {
+    0 <= farm.allowance_kw <= farm.full_kw <= max_kw
+      and if farm.bottleneck is some(cable) { scenario.cable_limits_kw.has(cable) }
+  }
+}
+
 // Halves go up.
 fn nearest_kwh(kw_minutes: Int) -> Int { (kw_minutes + 30) / 60 }
 

@@ -12,10 +12,10 @@ must terminate
 import format
 import json { Json }
 import time
-import ./dispatch { History }
+import ./dispatch { History, were_running }
 import ./fairness { fair_share_keeps_up, has_fair_share, keeps_up }
 import ./ledger { Ledger }
-import ./outage as outages
+import ./outage as outages { length_of, max_minutes }
 import ./ranks
 import ./reading
 import ./rules { is_held_back, load, load_per_kw, units_per_kw }
@@ -127,14 +127,11 @@ pub fn plan(scenario: Scenario) -> Plan fails Problem {
     }
   }
 
+  claim if succeeds { result.reports(ranks.allocate(scenario)) }
+
   scenario.check()
   ledger = ranks.allocate(scenario)
-  prove every at, bottleneck in ledger.bottlenecks {
-    if bottleneck is some(cable) { keeps_up(scenario.farms, ledger.allowances, at, cable) }
-  } by {
-    if bottleneck is some(cable) { fair_share_keeps_up(scenario, ledger.allowances, at, cable) }
-  }
-
+  proof every_farm_keeps_up(ledger)
   var farms = List<FarmPlan>()
   for at, farm in scenario.farms {
     invariant farms.size == at
@@ -150,6 +147,24 @@ pub fn plan(scenario: Scenario) -> Plan fails Problem {
 
   prove farms.map(farm => farm.allowance_kw) == ledger.allowances
   Plan { farms, cables: cable_loads(ledger) }
+}
+
+proof fn every_farm_keeps_up(ledger: Ledger) {
+  require ledger.is_fair()
+  claim every at, bottleneck in ledger.bottlenecks {
+    if bottleneck is some(cable) {
+      keeps_up(ledger.scenario.farms, ledger.allowances, at, cable)
+    }
+  } by {
+    if bottleneck is some(cable) {
+      fair_share_keeps_up(ledger.scenario, ledger.allowances, at, cable)
+    }
+  }
+}
+
+spec fn Plan.reports(self, ledger: Ledger) -> Bool {
+  @allowances() == ledger.allowances
+    and every at, farm in @farms { farm.bottleneck == ledger.bottlenecks[at] }
 }
 
 pub spec fn FarmPlan.is_plan_for(self, farm: Farm) -> Bool {

@@ -16,47 +16,224 @@ pub data PeriodPlan is Json { start: time.Timestamp, minutes: Minutes, plan: Pla
 pub fn read_outage(source: [u8]) -> Outage fails OutageReadError { reading.read_outage(source) }
 
 pub fn plan_outage(outage: Outage) -> OutagePlan fails OutageProblem {
+  claim terminates
+  claim succeeds == outage.is_valid()
+  claim if succeeds { result.periods.size == outage.periods.size }
+
+  // Every period keeps the rules, and its turbines don't stop or start needlessly.
+  claim if succeeds {
+    every at in 0..outage.periods.size { is_period_of(outage, result.periods, at) }
+  }
+
+  // Its allowances, bottlenecks and loads are those of its scenario planned alone.
+  claim if succeeds {
+    every at, period in result.periods {
+      period.plan.is_allocated_as(outage.scenario_after(at + 1))
+    }
+  }
+
   // A fault in the last period is found without the wait for the others' plans.
   outage.check()
 
-  var scenario = outage.scenario, periods = List<PeriodPlan>(), elapsed = 0
-  var histories = scenario.farms.map(farm => List.filled(farm.turbines.size, History {}))
-  for period in outage.periods {
-    start = outage.time_after(elapsed) else never
-    scenario = period.applied_to(scenario)
-    planned = plan_after(histories, scenario)
-    histories = List.filled_by(
-      histories.size,
-      at => histories_after(histories[at], planned.farms[at], period.minutes),
-    )
-    periods.push(PeriodPlan { start, minutes: period.minutes, plan: planned })
-    elapsed += period.minutes
-  }
-
+  (periods, histories) = plan_periods(outage)
   farms = farm_accounts(outage.scenario, periods, histories)
   cables = cable_accounts(outage.scenario, periods, farms)
   OutagePlan { periods, farms, cables }
 }
 
+pub spec fn is_period_of(outage: Outage, periods: [PeriodPlan], at: Int) -> Bool {
+  period = periods.get(at) else return false
+  scenario = outage.scenario_after(at + 1)
+  period.minutes == outage.periods.get(at)?.minutes
+    and period.plan.keeps_rules_for(scenario)
+    and if at > 0 {
+      period.plan.spares_the_turbines(scenario, periods[at - 1].plan)
+    }
+}
+
+// All that `plan` claims, apart from the order in which turbines stop.
+pub spec fn Plan.keeps_rules_for(self, scenario: Scenario) -> Bool {
+  @farms.size == scenario.farms.size
+    and @has_no_blank_name()
+    and (every cable, limit_kw in scenario.cable_limits_kw {
+      load(scenario.farms, @allowances(), cable) <= limit_kw * units_per_kw
+    })
+    and are_loads_of(@cables, scenario, @allowances())
+    and (every at, farm in scenario.farms { @farms[at].keeps_rules_for(farm) })
+    and every at, farm in @farms {
+      if farm.bottleneck is some(cable) {
+        is_held_back(scenario, @allowances(), at, cable)
+          and has_fair_share(scenario, @allowances(), at, cable)
+          and keeps_up(scenario.farms, @allowances(), at, cable)
+      }
+    }
+}
+
+pub spec fn Plan.spares_the_turbines(self, scenario: Scenario, before: Plan) -> Bool {
+  @farms.size == before.farms.size == scenario.farms.size and every at, farm in scenario.farms {
+    dispatch.spare_the_turbines(farm.turbines, before.farms[at].are_running(), @farms[at].targets())
+  }
+}
+
+pub spec fn FarmPlan.are_running(self) -> [Bool] {
+  @turbines.map(turbine => turbine.target_kw != 0)
+}
+
+pub spec fn Plan.is_allocated_as(self, scenario: Scenario) -> Bool {
+  if plan(scenario) returns alone {
+    @allowances() == alone.allowances()
+      and @cables == alone.cables
+      and every at, farm in @farms { farm.bottleneck == alone.farms[at].bottleneck }
+  }
+}
+
+// Also returns the turbines' histories at the end.
+fn plan_periods(outage: Outage) -> (List<PeriodPlan>, List<List<History>>) {
+  proved require outage.is_valid()
+  claim result.0.size == outage.periods.size and can_add_up(result.0, outage.scenario)
+  claim every at in 0..outage.periods.size { is_period_of(outage, result.0, at) }
+  claim every at, period in result.0 { period.plan.is_allocated_as(outage.scenario_after(at + 1)) }
+  claim are_for_turbines_of(result.1, outage.scenario)
+
+  var scenario = outage.scenario, periods = List<PeriodPlan>(), elapsed = 0
+  var histories = scenario.farms.map(farm => List.filled(farm.turbines.size, History {}))
+  for at, period in outage.periods {
+    invariant periods.size == at and identical(scenario, outage.scenario_after(at))
+    invariant elapsed == length_of(outage.periods[..at]) == minutes_of(periods)
+    invariant every cable, _ in scenario.cable_limits_kw {
+      outage.scenario.cable_limits_kw.has(cable)
+    }
+
+    invariant are_for_turbines_of(histories, scenario)
+      and are_for_turbines_of(histories, outage.scenario)
+    invariant every own in histories { are_within(own, elapsed) }
+    invariant if at > 0 { end_with(histories, periods[at - 1].plan) }
+    invariant can_add_up(periods, outage.scenario)
+    invariant every done in 0..at { is_period_of(outage, periods, done) }
+    invariant every done, earlier in periods {
+      earlier.plan.is_allocated_as(outage.scenario_after(done + 1))
+    }
+
+    prove outage.admits_period(at)
+    start = outage.time_after(elapsed) else never
+    scenario = period.applied_to(scenario)
+    prove identical(scenario, outage.scenario_after(at + 1))
+    planned = plan_after(histories, scenario)
+    proof is_in_bounds(planned, scenario, outage.scenario)
+    prove if at > 0 { planned.spares_the_turbines(scenario, periods[at - 1].plan) }
+    record(edit histories, planned, period.minutes, proof_only(elapsed))
+    periods.push(PeriodPlan { start, minutes: period.minutes, plan: planned })
+    elapsed += period.minutes
+  }
+
+  (periods, histories)
+}
+
+proof fn is_in_bounds(planned: Plan, scenario: Scenario, given: Scenario) {
+  require scenario.is_valid(),
+    planned.keeps_rules_for(scenario),
+    given.farms.size == scenario.farms.size
+  require every cable, _ in scenario.cable_limits_kw { given.cable_limits_kw.has(cable) }
+  claim planned.is_within(given)
+}
+
 // There's a history for each turbine of each farm.
+spec fn are_for_turbines_of(histories: [List<History>], scenario: Scenario) -> Bool {
+  histories.size == scenario.farms.size
+    and every at, own in histories { own.size == scenario.farms[at].turbines.size }
+}
+
 fn plan_after(histories: [List<History>], scenario: Scenario) -> Plan {
-  proved require scenario.is_valid()
+  proved require scenario.is_valid(), are_for_turbines_of(histories, scenario)
+  claim result.keeps_rules_for(scenario)
+  claim result.is_allocated_as(scenario)
+  claim every at, farm in result.farms {
+    dispatch.spare_the_turbines(
+      scenario.farms[at].turbines,
+      were_running(histories[at]),
+      farm.targets(),
+    )
+  }
 
   ledger = ranks.allocate(scenario)
+  proof every_farm_keeps_up(ledger)
   var farms = List<FarmPlan>()
   for at, farm in scenario.farms {
+    invariant farms.size == at
+    invariant every done, planned in farms {
+      planned.keeps_rules_for(scenario.farms[done])
+        and planned.allowance_kw == ledger.allowances[done]
+        and planned.bottleneck == ledger.bottlenecks[done]
+    }
+
+    invariant every done, planned in farms {
+      dispatch.spare_the_turbines(
+        scenario.farms[done].turbines,
+        were_running(histories[done]),
+        planned.targets(),
+      )
+    }
+
     targets = dispatch.targets_after(histories[at], farm.turbines, ledger.allowances[at])
     farms.push(plan_farm(farm, ledger.allowances[at], ledger.bottlenecks[at], targets))
   }
 
+  prove farms.map(farm => farm.allowance_kw) == ledger.allowances
   Plan { farms, cables: cable_loads(ledger) }
 }
 
+spec fn are_within(histories: [History], minutes: Int) -> Bool {
+  every history in histories { history.stops <= history.stopped_minutes <= minutes }
+}
+
+spec fn end_with(histories: [List<History>], last: Plan) -> Bool {
+  histories.size == last.farms.size
+    and every at, own in histories { were_running(own) == last.farms[at].are_running() }
+}
+
+// Adds a period to each turbine's history.
+fn record(
+  edit histories: List<List<History>>,
+  planned: Plan,
+  minutes: Minutes,
+  elapsed: ProofOnly<Int>,
+) {
+  proved require histories.size == planned.farms.size, elapsed <= max_minutes
+  proved require every at, own in histories {
+    own.size == planned.farms[at].turbines.size and are_within(own, elapsed)
+  }
+
+  claim end_with(histories, planned)
+  claim every at, own in histories {
+    own.size == (old histories)[at].size and are_within(own, elapsed + minutes)
+  }
+
+  for at, farm in planned.farms {
+    invariant histories.size == planned.farms.size
+    invariant every later in at..histories.size { histories[later] == (old histories)[later] }
+    invariant every done in 0..at {
+      were_running(histories[done]) == planned.farms[done].are_running()
+        and histories[done].size == (old histories)[done].size
+        and are_within(histories[done], elapsed + minutes)
+    }
+
+    histories[at] = histories_after(histories[at], farm, minutes)
+  }
+}
+
 fn histories_after(before: [History], farm: FarmPlan, minutes: Minutes) -> List<History> {
+  proved require before.size == farm.turbines.size, are_within(before, max_minutes)
+  claim result.size == before.size and were_running(result) == farm.are_running()
+  claim every at, after in result {
+    after.stops <= after.stopped_minutes <= before[at].stopped_minutes + minutes
+  }
+
   List.filled_by(before.size, at => history_after(before[at], farm.turbines[at], minutes))
 }
 
 fn history_after(before: History, turbine: TurbinePlan, minutes: Minutes) -> History {
+  proved require before.stops <= before.stopped_minutes <= max_minutes
+
   var after = History { ..before, was_off: turbine.target_kw == 0 }
   if turbine.status is :stopped {
     after.stopped_minutes += minutes

@@ -10,19 +10,22 @@ pub data History {
   stopped_minutes: Int = 0,
 }
 
+pub spec fn were_running(histories: [History]) -> [Bool] {
+  histories.map(history => not history.was_off)
+}
+
 fn is_idle(turbine: Turbine, history: History) -> Bool {
   turbine.minimum_kw > 0 and history.was_off
 }
 
 // If the turbines that were running, and still have wind, can meet the allowance together, they're
 // the only ones with a minimum that run.
-pub spec fn spare_the_turbines(turbines: [Turbine], were_running: [Bool], targets: [Int]) -> Bool {
-  kept =
-    range_list(0, turbines.size).map(at => range_if(were_running.get(at) == true, turbines[at]))
+pub spec fn spare_the_turbines(turbines: [Turbine], ran_before: [Bool], targets: [Int]) -> Bool {
+  kept = range_list(0, turbines.size).map(at => range_if(ran_before.get(at) == true, turbines[at]))
   not (least(kept) <= targets.sum() <= most(kept)) or every at, turbine in turbines {
     if turbine.minimum_kw > 0 {
       ((targets.get(at) else 0) > 0)
-        == (were_running.get(at) == true and turbine.minimum_kw <= turbine.available_kw)
+        == (ran_before.get(at) == true and turbine.minimum_kw <= turbine.available_kw)
     }
   }
 }
@@ -45,7 +48,7 @@ pub fn targets_after(histories: [History], turbines: [Turbine], allowance: Kilow
   claim result.sum() == allowance
   claim share_by_range(turbines, result)
   claim are_decided_in(turns_of(histories, turbines), turbines, result)
-  claim spare_the_turbines(turbines, histories.map(history => not history.was_off), result)
+  claim spare_the_turbines(turbines, were_running(histories), result)
 
   turns = turns_of(histories, turbines)
   in_turn = turns.map(turn => turbines[turn.at])

@@ -127,11 +127,10 @@ proof fn deciding_in_turn_spares(
 ) {
   require are_turns_of(turns, histories, turbines), can_follow(turbines, targets)
   require are_decided_in(turns, turbines, targets)
-  claim spare_the_turbines(turbines, histories.map(history => not history.was_off), targets)
+  claim spare_the_turbines(turbines, were_running(histories), targets)
 
-  were_running = histories.map(history => not history.was_off)
-  kept =
-    range_list(0, turbines.size).map(at => range_if(were_running.get(at) == true, turbines[at]))
+  ran_before = were_running(histories)
+  kept = range_list(0, turbines.size).map(at => range_if(ran_before.get(at) == true, turbines[at]))
 
   // This also has the turbines with no minimum that were at 0, which can only widen the range.
   preferred = range_list(0, turbines.size)
