@@ -32,6 +32,19 @@ pub fn plan_outage(outage: Outage) -> OutagePlan fails OutageProblem {
     }
   }
 
+  // Each farm's energy is added up exactly, and rounded once.
+  claim if succeeds {
+    result.farms.size == outage.scenario.farms.size and every at, farm in result.farms {
+      farm.name == outage.scenario.farms[at].name and farm.adds_up(at, result.periods)
+    }
+  }
+
+  // A cable's loss is what the farms lost to it, and no loss is left out or counted twice.
+  claim if succeeds {
+    (every cable in result.cables { cable.lost_kwh == lost_to(cable.name, result.farms) })
+      and result.cables.sum(cable => cable.lost_kwh) == result.farms.sum(farm => farm.lost_kwh)
+  }
+
   // A fault in the last period is found without the wait for the others' plans.
   outage.check()
 
