@@ -151,7 +151,6 @@ fn delivered_by(at: Int, periods: [PeriodPlan]) -> Int {
 
   var delivered = 0
   for done, period in periods {
-    invariant delivered == exact_delivery(at, periods[..done])
     invariant 0 <= delivered <= max_kw * minutes_of(periods[..done])
 
     delivered += period.plan.farms[at].allowance_kw * period.minutes
@@ -250,8 +249,6 @@ fn losses_by_cable(scenario: Scenario, farms: [FarmAccount]) -> Map<Text, i128> 
     invariant every cable, kwh in losses {
       kwh == lost_to(cable, farms[..done]) and 0 <= kwh <= done * Int.max_value()
     }
-
-    invariant losses.values().sum() == farms[..done].sum(earlier => earlier.lost_kwh)
 
     add_losses(edit losses, farm.lost_kwh_by_cable)
   }

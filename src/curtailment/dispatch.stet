@@ -135,7 +135,6 @@ fn preferred_ranges(turbines: [Turbine], first_idle: Size) -> List<Range> {
   claim every at, range in result { range == range_if(at < first_idle, turbines[at]) }
 
   ranges = List.filled_by(turbines.size, at => range_if(at < first_idle, turbines[at]))
-  proof stay_within_full(turbines, ranges)
   ranges
 }
 

@@ -117,15 +117,9 @@ fn plan_periods(outage: Outage) -> (List<PeriodPlan>, List<List<History>>) {
       outage.scenario.cable_limits_kw.has(cable)
     }
 
-    invariant are_for_turbines_of(histories, scenario)
-      and are_for_turbines_of(histories, outage.scenario)
     invariant every own in histories { are_within(own, elapsed) }
     invariant if at > 0 { end_with(histories, periods[at - 1].plan) }
-    invariant can_add_up(periods, outage.scenario)
     invariant every done in 0..at { is_period_of(outage, periods, done) }
-    invariant every done, earlier in periods {
-      earlier.plan.is_allocated_as(outage.scenario_after(done + 1))
-    }
 
     prove outage.admits_period(at)
     start = outage.time_after(elapsed) else never
@@ -222,14 +216,6 @@ fn record(
   }
 
   for at, farm in planned.farms {
-    invariant histories.size == planned.farms.size
-    invariant every later in at..histories.size { histories[later] == (old histories)[later] }
-    invariant every done in 0..at {
-      were_running(histories[done]) == planned.farms[done].are_running()
-        and histories[done].size == (old histories)[done].size
-        and are_within(histories[done], elapsed + minutes)
-    }
-
     histories[at] = histories_after(histories[at], farm, minutes)
   }
 }

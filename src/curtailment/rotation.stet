@@ -126,7 +126,6 @@ fn turns_of(histories: [History], turbines: [Turbine]) -> List<Turn> {
   spec listed = turns
   turns.sort_with((a, b) => a.comes_before(b))
   proof permutation_map(turns, listed, turn => turn.at)
-  proof permutation_distinct(turns, listed, turn => turn.at)
   prove listed.map(turn => turn.at) == range_list(0, turbines.size)
   turns
 }

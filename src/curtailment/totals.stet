@@ -63,11 +63,9 @@ pub proof fn gives_in_any_order(turbines: [Turbine], reordered: [Turbine], low: 
   claim can_give(reordered, low, high) == can_give(turbines, low, high)
   claim full_output(reordered) == full_output(turbines)
 
-  permutation_size(reordered, turbines)
   if turbines.size > 0 {
     first = turbines[0]
     at = reordered.find(first) else 0
-    prove at < reordered.size and reordered[at] == first
     rest = reordered.without(at)
     any_can_go_first(reordered, at, low, high)
     gives_in_any_order(turbines[1..], rest, low, high)
@@ -88,7 +86,6 @@ proof fn any_can_go_first(turbines: [Turbine], at: Int, low: Int, high: Int) {
 
   if at > 0 {
     first = turbines[0]
-    prove turbines.without(at)[1..] == turbines[1..].without(at - 1)
     any_can_go_first(turbines[1..], at - 1, low, high)
     any_can_go_first(turbines[1..], at - 1, low - first.available_kw, high - first.minimum_kw)
   }

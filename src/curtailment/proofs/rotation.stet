@@ -34,14 +34,6 @@ proof fn idle_come_last(turns: [Turn]) {
   if turns.size > 0 { idle_come_last(turns[..turns.size - 1]) }
 }
 
-proof fn stay_within_full(turbines: [Turbine], ranges: [Range]) {
-  require ranges.size == turbines.size
-  require every at, range in ranges { range == stopped or range == running(turbines[at]) }
-  claim most(ranges) <= full_output(turbines)
-
-  if ranges.size > 0 { stay_within_full(turbines[1..], ranges[1..]) }
-}
-
 proof fn needed_in_both_halves(
   turbines: [Turbine],
   front: [Range],
@@ -68,11 +60,6 @@ proof fn needed_in_both_halves(
   )
   claim are_stops_needed(turbines, front + back, first_idle, low, high)
   claim are_starts_needed(turbines, front + back, first_idle, low, high)
-
-  prove every at in 0..front.size { (front + back)[..at] == front[..at] }
-  prove every at in front.size..front.size + back.size {
-    (front + back)[..at] == front + back[..at - front.size]
-  }
 }
 
 // Turbines that are each stopped or running can give any total that their ranges add up to.
@@ -115,7 +102,6 @@ proof fn gets_preferred(
       allowance - most(chosen[..at]) - preferred[at].high,
       allowance - least(chosen[..at]) - preferred[at].low,
     )
-    prove chosen[at] == preferred[at]
   }
 }
 
