@@ -186,6 +186,9 @@ fn losses_of(at: Int, periods: [PeriodPlan]) -> Map<Text, Int> {
   losses
 }
 
+// The position is the cable's, in the scenario.
+data Loss { position: Int, cable: Text, kw_minutes: Int }
+
 fn rounded_in_order(losses: Map<Text, Int>, positions: Map<Text, Int>) -> Map<Text, Int> {
   proved require every cable, loss in losses { loss >= 0 and positions.has(cable) }
   proved require losses.values().sum() <= max_energy
@@ -193,16 +196,19 @@ fn rounded_in_order(losses: Map<Text, Int>, positions: Map<Text, Int>) -> Map<Te
   claim every cable, kwh in result { is_nearest(kwh, losses[cable]) }
   claim result.values().sum() <= max_energy
 
-  var in_order = losses.entry_list(), rounded = Map<Text, Int>()
-  in_order.sort_by_int(loss => positions[loss.key])
-  prove in_order.sum(loss => loss.value) == losses.values().sum()
-  prove every loss in in_order { losses.get(loss.key) == loss.value }
-  for done, loss in in_order {
-    invariant every earlier in in_order[..done] { rounded.has(earlier.key) }
-    invariant every cable, kwh in rounded { losses.has(cable) and is_nearest(kwh, losses[cable]) }
-    invariant rounded.values().sum() <= in_order[..done].sum(earlier => earlier.value)
+  var in_order =
+    losses.map((cable, kw_minutes) => Loss { position: positions[cable], cable, kw_minutes })
+  in_order.sort_by_int(loss => loss.position)
+  prove in_order.sum(loss => loss.kw_minutes) == losses.values().sum()
+  prove every loss in in_order { losses.get(loss.cable) == loss.kw_minutes }
 
-    rounded[loss.key] = nearest_kwh(loss.value)
+  var rounded = Map<Text, Int>()
+  for done, loss in in_order {
+    invariant every earlier in in_order[..done] { rounded.has(earlier.cable) }
+    invariant every cable, kwh in rounded { losses.has(cable) and is_nearest(kwh, losses[cable]) }
+    invariant rounded.values().sum() <= in_order[..done].sum(earlier => earlier.kw_minutes)
+
+    rounded[loss.cable] = nearest_kwh(loss.kw_minutes)
   }
 
   rounded
