@@ -3,7 +3,8 @@
 A library, with a small command, that decides which offshore wind farms must reduce their output
 when shared cables are limited. It cuts the newest connections first, shares a cut among farms that
 were connected on the same day, and stops turbines that would fall below their minimum. It gives
-each turbine a target, and names the cable behind every reduction. NOTES.md has the finer rules.
+each turbine a target, and names the cable behind every reduction. It can plan one instant, or a
+whole outage with an account of the lost energy. NOTES.md has the finer rules.
 
 ## The command
 
@@ -67,6 +68,82 @@ names are kept and compared exactly, so `" North"` isn't `"North"`.
 A refused limit or fraction is named, as in `the fraction of farm "Skua" on cable "North" must be 0
 to 1`. A farm with no usable name is given by its position, where `farms[0]` is the first.
 
+## A whole outage
+
+With `--outage`, the command reads a scenario, a start and some periods:
+
+```text
+{"scenario": {…}, "start": "2027-03-01T06:00:00Z", "periods": [
+  {"minutes": 30, "cable_limits_kw": {"North": 1000},
+   "fractions": {"Skua": {"North": 0.5}},
+   "available_kw": {"Skua": {"S1": 800}}}]}
+```
+
+Periods follow one another from `start`, which has Z or an offset. Only `minutes` is needed in a
+period. The other fields change just the values that they name, until they're changed again, and a
+farm may gain a fraction on any of the scenario's cables.
+
+    out/curtail --outage examples/periods.json
+
+```text
+Start                 Farm    Full kW  Allowance kW  Bottleneck
+2027-03-01T06:00:00Z  Skua      4,000         1,000  North
+2027-03-01T06:00:00Z  Gannet    3,000         3,000
+2027-03-01T07:30:00Z  Skua      4,000         1,900  North
+2027-03-01T07:30:00Z  Gannet    2,100         2,100
+2027-03-01T08:00:00Z  Skua      4,000         3,000  South
+2027-03-01T08:00:00Z  Gannet    2,100         2,100
+
+Farm    Delivered kWh  Lost kWh
+Skua            5,450     6,550
+Gannet          7,650         0
+
+Farm  Bottleneck  Lost kWh
+Skua  North          5,550
+Skua  South          1,000
+
+Farm    Turbine  Stops  Stopped minutes
+Skua    S1           0                0
+Skua    S2           1              120
+Gannet  G1           0                0
+
+Cable  Lost kWh  Bottleneck minutes
+North     5,550                 120
+South     1,000                  60
+```
+
+**Which turbines run.** Each period is planned as its scenario would be alone, except for this. A
+turbine is idle if its minimum is above 0 and its target in the period before was 0, for whatever
+reason. A farm's turbines are queued by their minutes so far as `stopped`, most first, and then as
+listed.
+
+1. In the queue's order, each turbine that isn't idle runs if the allowance can still be met with it.
+2. Then, from the queue's back, each idle turbine stays at 0 if it can still be met without it.
+
+"Still" means given the choices so far, with the undecided turbines free to do either.
+
+**The account.** A farm delivers its allowance, and loses the rest of its full output to that
+period's bottleneck. Its delivered energy and its loss to each cable are added up exactly, and
+rounded once to the nearest kWh, halves up. A total loss is the sum of those rounded losses. A stop
+is a `stopped` period that's the first period, or follows a target above 0.
+
+With `--json`, the output has three lists, in which farms, turbines and cables keep their order:
+
+- `periods`: `start` in UTC, `minutes`, and a `plan` like that of one scenario.
+- `farms`: `name`, `delivered_kwh`, `lost_kwh`, `lost_kwh_by_cable` (an object, of just the cables
+  that were ever its bottleneck), and `turbines`, each with `name`, `stops` and `stopped_minutes`.
+- `cables`: `name`, `lost_kwh`, and `bottleneck_minutes`, its time as any farm's bottleneck.
+
+**An outage is refused whole,** with exit 1 and no output, if:
+
+- its scenario, as given or in any period, would be refused alone;
+- a field is missing, unknown or repeated, or `start` isn't a time;
+- a change gives a name twice, or names a cable, farm or turbine that the scenario lacks;
+- it has no period, lasts over 366 days, or has `minutes` that aren't a whole number above 0;
+- a period would start after the year 9999.
+
+A fault in a period has its position, from 0, as in `periods[1]: farm "Skua" has no turbine "S9"`.
+
 ## The library
 
 Add src/curtailment to your program with `stet add PATH/src/curtailment wind/curtailment`. Its entry
@@ -116,6 +193,32 @@ fn main() {
 }
 ```
 
+For an outage, call `plan_outage(read_outage(source))`, as the command does, or build one:
+
+```stet
+import io
+import time
+import wind/curtailment { Outage, Period }
+
+fn main() {
+  outage = Outage {
+    scenario: curtailment.read_scenario(io.read("outage.json")),
+    start: time.Timestamp.parse("2027-03-01T06:00:00Z"),
+    periods: [
+      Period { minutes: 90 },
+      Period { minutes: 30, cable_limits_kw: Map.of_pairs([("North export", 20_000)]) },
+    ],
+  }
+
+  for farm in curtailment.plan_outage(outage).farms {
+    Console.print("{farm.name} loses {farm.lost_kwh} kWh")
+  }
+}
+```
+
+A cable's `lost_kwh` is an i128, since there's no limit on the number of farms. In JSON it's a plain
+number.
+
 ## What's proved
 
 `plan` ends, and doesn't panic, on every scenario. It refuses one only for a blank or repeated name,
@@ -145,7 +248,23 @@ returns:
 Those proofs start from a `Scenario` and stop at a `Plan`. They set no limit on time or memory, so a
 large enough scenario can still run out of either (see Speed).
 
-The rounding has a proof of its own, which starts from a positive fraction's digits and exponent.
+`plan_outage` also ends without a panic. Of the outages that can be read or built, it refuses
+exactly those that are listed above. For every plan that it returns:
+
+- A period's changes set just the values that they name, and carry over to the next period.
+- Each period keeps all of the rules above, except the one on which turbines stop. Its allowances,
+  bottlenecks and loads are those that `plan` gives for its scenario.
+- If the turbines that were running, and still have wind, can together meet their farm's allowance,
+  no turbine with a minimum is started, or stopped except for low wind.
+- A farm's delivered energy, and its loss to each cable that was ever its bottleneck, are the exact
+  sums rounded once, halves up. Its total loss, and each cable's, is the sum of those rounded losses.
+- The farms' losses and the cables' add up to the same.
+
+Given a farm's queue, it's also proved that each turbine in its turn stops, or if it's idle starts,
+only if the allowance can't be met otherwise. Some claims call the library's own functions, so
+`stet prove` lists as assumed that those calls return.
+
+A fraction's rounding has a proof of its own, which starts from a positive one's digits and exponent.
 The fraction is accepted if, and only if, it's from 0.000000001 to 1, and it becomes the least
 nine-place number that isn't below it.
 
@@ -154,6 +273,10 @@ nine-place number that isn't below it.
 - Which cable is named when several hold a farm back. This is compared with a slow model that raises
   the farms a step at a time, on farms from a few kilowatts to nearly a terawatt.
 - Which of a farm's turbines get the odd kilowatts when their shares are rounded.
+- The queue's order, and each turbine's stops and stopped minutes. A slow model tries every choice
+  of turbines in each period, and the account is compared with a count minute by minute.
+- Each period's start and so the limit of the year 9999, each cable's bottleneck minutes, and the
+  order of the account's cables and turbines.
 - Finding a fraction's sign, digits and exponent in the JSON. So the rule that no cable is
   overloaded is proved for the rounded fractions, and tested for the fractions as they were written.
 - Which problem a refusal names, and its wording.
@@ -171,3 +294,7 @@ are slower, both only in a rank (the farms of one connection day) that has to be
   time and memory can grow with the farm's kilowatts. 200 turbines of 10 to 15 MW take up to 1 s and
   200 MB. Time adds up over such farms, and memory over those of one rank. A contrived farm of 28
   turbines, each twice the last, takes 8 GB, so limit the memory if you don't trust the scenario.
+
+An outage takes about that time for each period. Every period's plan is kept in memory, at about 90
+bytes for each turbine. 527,040 periods of 3 turbines take 2 s and 500 MB. A week of half hours for
+300 farms of 150 turbines takes 4 s and 1.3 GB, and its JSON is 2.3 GB.
