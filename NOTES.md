@@ -1,13 +1,14 @@
 # Notes
 
 ## Open questions about the spec
-- Does rule 9 mean that the running turbines can meet the allowance all together? It's read that
-  way, since otherwise one has to stop. When one does, the queue decides, and it may start an idle
-  turbine although some of the running ones would have done. Say A (600 kW), B and C (500 each) are
-  running, D (400) is idle, and each is only on or off. For 1,000 kW, with A first in the queue, B
-  and C stop and D starts.
-- Should a period be able to start after the year 9999? Its start couldn't be written in the form
-  that's asked for, so the outage is refused.
+- Should a farm give up power to keep a marked turbine running? Rule 5 says that it's never cut by
+  more than is needed, so it doesn't, and the turbine stops if the allowance can't be met with it.
+  Say M is marked and runs from 600 to 700 kW, and U runs from 400 to 1,000. Behind 900 kW, U gives
+  900 and M stops, although M alone could have given 700.
+- Should a marked turbine that's idle start again as soon as it can? Rule 9 says that none starts
+  while the running ones can meet the allowance, so it waits until they can't. Say S1 and S2 run from
+  400 to 1,000 kW, and the marked S3 has just got its wind back. Behind 1,500 kW they give 750 each,
+  and S3 is `stopped`. Behind 700 kW or 2,100, S3 starts.
 
 ## Rules that must always hold
 1. No cable carries more than its limit, by the fractions as I wrote them or by the rounded ones.
@@ -23,8 +24,21 @@
 9. If the turbines that were running, and still have wind, can meet my farm's allowance, no turbine
    with a minimum is started, or stopped except for low wind.
 10. The farms' losses and the cables' add up to the same.
+11. My marked turbine isn't stopped where an unmarked one could stop in its place. That's within
+    rules 5 and 9: the farm's allowance still has to be met, and an idle turbine may have to wait.
+12. With no turbine marked, every plan and account is what it was before there were marks.
 
 ## Other rules
+- Settled by the owner: in rule 9, the running turbines have to meet the allowance all together. Once
+  one has to stop, the queue decides, and it may start an idle turbine although some of the running
+  ones would have done. Say A (600 kW), B and C (500 each) are running, D (400) is idle, and each is
+  only on or off. For 1,000 kW, with A first in the queue, B and C stop and D starts.
+- Settled by the owner: an outage is refused if a period would start after the year 9999.
+- A mark (`keep_running`) changes no farm's allowance or bottleneck. So a marked turbine stops if its
+  farm's allowance is below its minimum.
+- If a farm's marked turbines can't all run, the listed order decides among them. In an outage, those
+  that were running come before the idle ones, and then the queue decides.
+- A marked turbine whose minimum is 0 is refused even if it has no wind.
 - Fractions describe the grid during the outage, and none is negative. So a cable with a limit of 0
   stops every farm that still has a fraction above 0 on it.
 - Equal ranks are cut by equal percentages of what they could give.
@@ -38,7 +52,7 @@
 - The plan is always exact, even if a contrived farm takes gigabytes (README.md, Speed).
 - In a scenario that's planned alone, each turbine, in listed order, keeps running if its farm's
   allowance can still be met with it. So among like turbines the last ones stop first. In an outage,
-  the queue decides (README.md).
+  the queue decides (README.md). Either way, the marked turbines are decided before the others.
 - Running turbines give their minimums, and share the rest of the allowance in proportion to the
   widths of their ranges. What's rounded off one turbine's share is carried to the next in the list.
 - Within a rank, the farms rise together as a percentage of their full output. One whose next step
