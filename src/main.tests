@@ -414,3 +414,55 @@ test "an outage needs a period, and a start with Z or an offset" with scenarios 
       == `"start": must be a date and time, such as 2026-01-02T03:04:05Z`
   })
 }
+
+// Skua behind 1,000 kW. The parameters are S3's, as they're written in the JSON.
+fn with_mark(mark: Str, minimum: Str = "400") -> Text {
+  json.encode(samples.marked_skua(1000, []))
+    .replace("400}]", minimum + `, "keep_running": ` + mark + "}]")
+}
+
+fn for_an_hour(scenario: Str, period: Str = `{"minutes": 60}`) -> Text {
+  `{"scenario": ` + scenario + `, "start": "2027-03-01T06:00:00Z", "periods": [` + period + "]}"
+}
+
+test "a mark is read, and is written only where it's set" {
+  expect curtailment.read_scenario(with_mark("true")) == samples.marked_skua(1000)
+  expect curtailment.read_scenario(with_mark("false")) == samples.marked_skua(1000, [])
+  expect json.encode(samples.marked_skua(1000).farms[0].turbines[1..])
+    == `[{"name":"S2","available_kw":1000,"minimum_kw":400},`
+      + `{"name":"S3","available_kw":1000,"minimum_kw":400,"keep_running":true}]`
+}
+
+test "a mark is true or false" with scenarios {
+  (mark, reason) = each(
+    (`"yes"`, "must be true or false"),
+    (`"true"`, "must be true or false"),
+    ("1", "must be true or false"),
+    ("null", "is null"),
+    (`true, "keep_running": true`, "appears twice"),
+  )
+  path = "farms[0].turbines[2].keep_running"
+  with_tool(() => {
+    expect refusal_of(with_mark(mark)) == "\"{path}\": {reason}"
+    expect outage_refusal_of(for_an_hour(with_mark(mark))) == "\"scenario.{path}\": {reason}"
+  })
+}
+
+test "a marked turbine with no minimum is refused by name, alone or in an outage" with scenarios {
+  message = `turbine "S3" of farm "Skua" has keep_running, so its minimum must be above 0`
+  with_tool(() => {
+    expect refusal_of(with_mark("true", "0")) == message
+    expect outage_refusal_of(for_an_hour(with_mark("true", "0"))) == message
+    expect refusal_of(with_mark("false", "0")) is none
+    expect outage_refusal_of(for_an_hour(with_mark("false", "0"))) is none
+  })
+}
+
+test "a period can't change a mark" with scenarios {
+  period = `{"minutes": 60, "keep_running": {"Skua": {"S3": false}}}`
+  with_tool(() => {
+    expect outage_refusal_of(for_an_hour(with_mark("true"), period)) is some(message)
+      and message.starts_with(`"periods[0]": `)
+      and message.ends_with("isn't allowed here")
+  })
+}

@@ -136,6 +136,14 @@ pub fn skua() -> Scenario {
   grid([("North", 3000)], [Farm { ..farm("Skua", 2021, 0, [("North", 1)]), turbines }])
 }
 
+// Skua behind this limit, with the turbines at these positions marked.
+pub fn marked_skua(limit_kw: Kilowatts, positions: [Int] = [2]) -> Scenario {
+  var built = skua()
+  built.cable_limits_kw["North"] = limit_kw
+  for at in positions { built.farms[0].turbines[at].keep_running = true }
+  built
+}
+
 pub fn outage_of(
   take scenario: Scenario,
   take periods: List<Period>,

@@ -34,6 +34,7 @@ pub type Problem =
   | crosses_blank_cable(farm: Text)
   | blank_farm(position: Int)  // The first farm's position is 0.
   | blank_turbine(farm: Text)
+  | marked_without_minimum(farm: Text, turbine: Text)
 
 pub Problem is Shown {
   fn text(self) -> Text {
@@ -46,6 +47,8 @@ pub Problem is Shown {
       :crosses_blank_cable(farm) => "farm \"{farm}\" crosses a cable with a blank name"
       :blank_farm(position) => "the farm at farms[{position}] has a blank name"
       :blank_turbine(farm) => "farm \"{farm}\" has a turbine with a blank name"
+      :marked_without_minimum(farm, turbine) =>
+        "turbine \"{turbine}\" of farm \"{farm}\" has keep_running, so its minimum must be above 0"
     }
   }
 }
@@ -59,6 +62,7 @@ pub spec fn Scenario.is_valid(self) -> Bool {
 pub spec fn Scenario.admits(self, farm: Farm) -> Bool {
   are_distinct(farm.turbines.map(turbine => turbine.name))
     and (every turbine in farm.turbines { not turbine.name.is_blank() })
+    and (every turbine in farm.turbines { not turbine.keep_running or turbine.minimum_kw > 0 })
     and full_output(farm.turbines) <= max_kw
     and every cable, _ in farm.fractions { not cable.is_blank() and @cable_limits_kw.has(cable) }
 }
@@ -84,6 +88,13 @@ fn Scenario.check_farm(self, farm: Farm) fails Problem {
   if farm.turbines.any(turbine => turbine.name.is_blank()) { fail :blank_turbine(farm.name) }
   if first_repeat(farm.turbines.map(turbine => turbine.name)) is some(name) {
     fail :repeated_turbine(farm.name, name)
+  }
+
+  for turbine in farm.turbines {
+    // It could "run" at 0 kW.
+    if turbine.keep_running and turbine.minimum_kw == 0 {
+      fail :marked_without_minimum(farm.name, turbine.name)
+    }
   }
 
   if farm.full_kw() > max_kw { fail :farm_too_large(farm.name) }

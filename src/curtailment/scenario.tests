@@ -1,4 +1,4 @@
-import ./samples { farm, grid, turbine }
+import ./samples { farm, grid, marked_skua, turbine }
 
 test "an empty scenario is valid, and so are farms whose turbines have the same names" {
   grid([], []).check()
@@ -39,4 +39,13 @@ test "a name that's empty or only white space is refused in a scenario that's bu
   var tern = farm("Tern", 2020, 9, [])
   tern.turbines.push(Turbine { ..turbine(0, 1), name: blank })
   expect grid([("A", 5)], [gannet, tern]).check() fails :blank_turbine("Tern")
+}
+
+test "a marked turbine needs a minimum above 0, with or without wind" {
+  var scenario = marked_skua(1000)
+  scenario.farms[0].turbines[2].available_kw = each(0, 1000)
+  scenario.farms[0].turbines[2].minimum_kw = 1
+  scenario.check()
+  scenario.farms[0].turbines[2].minimum_kw = 0
+  expect scenario.check() fails :marked_without_minimum("Skua", "S3")
 }

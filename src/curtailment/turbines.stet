@@ -7,7 +7,14 @@ pub const max_kw = 1_000_000_000
 pub type Kilowatts = Int where 0 <= it <= max_kw
 
 // A running turbine gives anything from `minimum_kw` to `available_kw`.
-pub data Turbine is Json { name: Text, available_kw: Kilowatts, minimum_kw: Kilowatts }
+pub data Turbine {
+  name: Text,
+  available_kw: Kilowatts,
+  minimum_kw: Kilowatts,
+  keep_running: Bool = false,  // marks it, so that its farm's other turbines stop in its place
+}
+
+pub Turbine is Json { omits_defaults = true }
 
 pub fn Turbine.can_run(self) -> Bool { @minimum_kw <= @available_kw }
 
