@@ -1,7 +1,7 @@
 // Whole outages, built and planned as a user of the library would.
 import json
 import ./curtailment { CableAccount, OutagePlan, Period, Turbine, TurbinePlan, plan_outage }
-import ./samples { SmallScenario, change, farm, grid, north, outage_of, skua }
+import ./samples { SmallScenario, change, farm, grid, marked_skua, north, outage_of, skua }
 
 // The first farm's targets in each period.
 fn targets_of(planned: OutagePlan) -> List<Text> {
@@ -72,6 +72,46 @@ test "a running turbine makes way if only an idle one can meet the allowance" {
   planned = plan_outage(outage_of(scenario, [north(500), north(1000), north(1600)]))
   expect targets_of(planned) == ["0/500", "1000/0", "1000/600"]
   expect stops_of(planned) == [(1, 60), (1, 60)]
+}
+
+test "the other turbines take turns to stop in a marked one's place" {
+  periods = [1000, 3000, 1000, 3000, 1000].map(kw => north(kw))
+  planned = plan_outage(outage_of(marked_skua(3000), periods))
+  full = "1000/1000/1000"
+  expect targets_of(planned) == ["500/0/500", full, "0/500/500", full, "500/0/500"]
+  expect stops_of(planned) == [(1, 60), (2, 120), (0, 0)]
+  expect energy_of(planned) == [(9000, 6000)]
+}
+
+test "a marked turbine that's idle waits just while the running ones can meet the allowance" {
+  (limit_kw, expected) =
+    each((799, "0/0/799"), (800, "400/400/0"), (2000, "1000/1000/0"), (2001, "667/667/667"))
+  planned = plan_outage(outage_of(marked_skua(3000), [
+    Period { ..north(3000), available_kw: change("Skua", "S3", 300) },
+    Period { ..north(limit_kw), available_kw: change("Skua", "S3", 1000) },
+  ]))
+  expect targets_of(planned) == ["1000/1000/0", expected]
+}
+
+test "after a whole farm has stopped, its marked turbine is the first to start" {
+  planned = plan_outage(outage_of(marked_skua(3000), [north(1000), north(399), north(900)]))
+  expect targets_of(planned) == ["500/0/500", "0/0/0", "0/0/900"]
+}
+
+test "marked turbines take turns if they can't all run" {
+  periods = [500, 3000, 500, 0, 500].map(kw => north(kw))
+  planned = plan_outage(outage_of(marked_skua(3000, [1, 2]), periods))
+  expect targets_of(planned) == ["0/500/0", "1000/1000/1000", "0/0/500", "0/0/0", "0/500/0"]
+}
+
+test "a marked turbine that's running isn't stopped for one that's idle" {
+  // In the last period a turbine has to stop, and S3 is ahead of S2 in the queue.
+  planned = plan_outage(outage_of(marked_skua(3000, [1, 2]), [
+    north(500),
+    Period { ..north(2000), available_kw: change("Skua", "S3", 0) },
+    Period { ..north(500), available_kw: change("Skua", "S3", 1000) },
+  ]))
+  expect targets_of(planned) == ["0/500/0", "1000/1000/0", "0/500/0"]
 }
 
 test "a loss goes to its own period's bottleneck" {

@@ -1,5 +1,5 @@
 // Chooses which turbines run in a period of an outage, so that they take turns to stop, and none
-// stops or starts needlessly.
+// stops or starts needlessly. Marked turbines are the last to stop.
 
 part of dispatch
 
@@ -18,11 +18,24 @@ fn is_idle(turbine: Turbine, history: History) -> Bool {
   turbine.minimum_kw > 0 and history.was_off
 }
 
-// If the turbines that were running, and still have wind, can meet the allowance together, they're
-// the only ones with a minimum that run.
-pub spec fn spare_the_turbines(turbines: [Turbine], ran_before: [Bool], targets: [Int]) -> Bool {
+// The turbines that were running, and still have wind, can meet the allowance together.
+spec fn can_carry_on(turbines: [Turbine], ran_before: [Bool], allowance: Int) -> Bool {
   kept = range_list(0, turbines.size).map(at => range_if(ran_before.get(at) == true, turbines[at]))
-  not (least(kept) <= targets.sum() <= most(kept)) or every at, turbine in turbines {
+  least(kept) <= allowance <= most(kept)
+}
+
+fn needs_no_change(histories: [History], turbines: [Turbine], allowance: Kilowatts) -> Bool {
+  proved require histories.size == turbines.size, full_output(turbines) <= max_kw
+  claim result == can_carry_on(turbines, were_running(histories), allowance)
+
+  kept = List.filled_by(turbines.size, at => range_if(not histories[at].was_off, turbines[at]))
+  together = combined(kept)
+  together.low <= allowance <= together.high
+}
+
+// If those turbines can carry on, they're the only ones with a minimum that run.
+pub spec fn spare_the_turbines(turbines: [Turbine], ran_before: [Bool], targets: [Int]) -> Bool {
+  not can_carry_on(turbines, ran_before, targets.sum()) or every at, turbine in turbines {
     if turbine.minimum_kw > 0 {
       ((targets.get(at) else 0) > 0)
         == (ran_before.get(at) == true and turbine.minimum_kw <= turbine.available_kw)
@@ -35,7 +48,7 @@ spec fn are_decided_in(turns: [Turn], turbines: [Turbine], targets: [Int]) -> Bo
   if not every turn in turns { 0 <= turn.at < turbines.size } { return false }
   in_turn = turns.map(turn => turbines[turn.at])
   chosen = turns.map(turn => ranges_of(turbines, targets)[turn.at])
-  first_idle = turns.count(turn => not turn.is_idle)
+  first_idle = turns.count(turn => turn.stage is not :idle)
   are_stops_needed(in_turn, chosen, first_idle, targets.sum(), targets.sum())
     and are_starts_needed(in_turn, chosen, first_idle, targets.sum(), targets.sum())
 }
@@ -47,12 +60,12 @@ pub fn targets_after(histories: [History], turbines: [Turbine], allowance: Kilow
   claim can_follow(turbines, result)
   claim result.sum() == allowance
   claim share_by_range(turbines, result)
-  claim are_decided_in(turns_of(histories, turbines), turbines, result)
+  claim are_decided_in(turns_of(histories, turbines, allowance), turbines, result)
   claim spare_the_turbines(turbines, were_running(histories), result)
 
-  turns = turns_of(histories, turbines)
+  turns = turns_of(histories, turbines, allowance)
   in_turn = turns.map(turn => turbines[turn.at])
-  first_idle = turns.count(turn => not turn.is_idle)
+  first_idle = turns.count(turn => turn.stage is not :idle)
   proof idle_come_last(turns)
   proof reordered(turns, turbines)
   proof gives_in_any_order(turbines, in_turn, allowance, allowance)
@@ -78,18 +91,35 @@ pub fn targets_after(histories: [History], turbines: [Turbine], allowance: Kilow
   given
 }
 
+// The stages are decided in this order. In the last, a turbine stays at 0 if it can, and in the
+// others it runs if it can.
+table Stage   | order: Int {
+  marked      | 0
+  marked_idle | 1
+  running     | 2
+  idle        | 3
+}
+
+// A mark isn't reason enough to start a turbine while the running ones can carry on.
+table stage_of(is_marked: Bool, was_idle: Bool, carries_on: Bool) -> Stage {
+  true | false | _     => :marked
+  true | true  | false => :marked_idle
+  _    | false | _     => :running
+  _    | true  | _     => :idle
+}
+
 // A turbine's position in its farm's list, and what sets its turn to be decided.
-data Turn { at: Int, is_idle: Bool, stopped_minutes: Int }
+data Turn { at: Int, stage: Stage, stopped_minutes: Int }
 
 fn Turn.is_queued_before(self, other: Turn) -> Bool {
   if @stopped_minutes == other.stopped_minutes { return @at < other.at }
   @stopped_minutes > other.stopped_minutes
 }
 
-// Those that aren't idle are decided in the queue's order, and then the idle ones from its back.
+// Each stage is decided in the queue's order, except the last, which goes from the queue's back.
 fn Turn.comes_before(self, other: Turn) -> Bool {
-  if @is_idle != other.is_idle { return other.is_idle }
-  if @is_idle { other.is_queued_before(self) } else { @is_queued_before(other) }
+  if @stage != other.stage { return @stage.order < other.stage.order }
+  if @stage is :idle { other.is_queued_before(self) } else { @is_queued_before(other) }
 }
 
 // Each position below `count` has one turn.
@@ -103,23 +133,31 @@ spec fn are_one_each(turns: [Turn], count: Int) -> Bool {
     and turns.all_distinct(turn => turn.at)
 }
 
-spec fn are_turns_of(turns: [Turn], histories: [History], turbines: [Turbine]) -> Bool {
+spec fn are_turns_of(
+  turns: [Turn],
+  histories: [History],
+  turbines: [Turbine],
+  allowance: Int,
+) -> Bool {
+  carries_on = can_carry_on(turbines, were_running(histories), allowance)
   histories.size == turbines.size
     and are_one_each(turns, turbines.size)
     and turns.sorted((a, b) => a.comes_before(b))
     and every turn in turns {
-      turn.is_idle == is_idle(turbines[turn.at], histories[turn.at])
+      turbine = turbines[turn.at]
+      turn.stage == stage_of(turbine.keep_running, is_idle(turbine, histories[turn.at]), carries_on)
         and turn.stopped_minutes == histories[turn.at].stopped_minutes
     }
 }
 
-fn turns_of(histories: [History], turbines: [Turbine]) -> List<Turn> {
-  proved require histories.size == turbines.size
-  claim are_turns_of(result, histories, turbines)
+fn turns_of(histories: [History], turbines: [Turbine], allowance: Kilowatts) -> List<Turn> {
+  proved require histories.size == turbines.size, full_output(turbines) <= max_kw
+  claim are_turns_of(result, histories, turbines, allowance)
 
+  carries_on = needs_no_change(histories, turbines, allowance)
   var turns = List.filled_by(turbines.size, at => Turn {
     at,
-    is_idle: is_idle(turbines[at], histories[at]),
+    stage: stage_of(turbines[at].keep_running, is_idle(turbines[at], histories[at]), carries_on),
     stopped_minutes: histories[at].stopped_minutes,
   })
 

@@ -1,8 +1,8 @@
 // A slow and obvious choice of which turbines run, in the owner's words. It shares no logic with
 // the library.
-import ./curtailment { PeriodPlan, plan, plan_outage }
+import ./curtailment { Outage, PeriodPlan, plan, plan_outage }
 import ./dispatch { History, targets, targets_after }
-import ./samples { SmallScenario, SmallTurbines, every_total, turbines_of }
+import ./samples { SmallScenario, SmallTurbines, every_total, turbines_of, with_marks }
 import ./turbines { Turbine }
 
 type Choice = undecided | runs | stops
@@ -34,12 +34,23 @@ fn choose(histories: [History], turbines: [Turbine], allowance: Int) -> List<Cho
     .filled_by(turbines.size, at => at)
     .filter(at => choices[at] is :undecided)
     .sorted_by(at => (-histories[at].stopped_minutes, at))
-  for at in queue.filter(at => not idle[at]) {
+
+  // By rule 9, no turbine starts if those that were running can meet the allowance.
+  as_before = List.filled_by(
+    turbines.size,
+    at => if histories[at].was_off or choices[at] is :stops { Choice.stops } else { Choice.runs },
+  )
+
+  marked = queue.filter(at => turbines[at].keep_running)
+  var wanted = marked.filter(at => not idle[at])
+  if not can_still_meet(allowance, turbines, as_before) { wanted += marked.filter(at => idle[at]) }
+  wanted += queue.filter(at => not idle[at] and not marked.has(at))
+  for at in wanted {
     choices[at] = :runs
     if not can_still_meet(allowance, turbines, choices) { choices[at] = :stops }
   }
 
-  for at in queue.filter(at => idle[at]).reversed() {
+  for at in queue.filter(at => not wanted.has(at)).reversed() {
     choices[at] = :stops
     if not can_still_meet(allowance, turbines, choices) { choices[at] = :runs }
   }
@@ -70,16 +81,19 @@ test "targets agree with the model, whatever the turbines have been through" (
   samples: SmallTurbines,
   were_off: [Bool; 6],
   minutes: [FewMinutes; 6],
+  marks: [Bool; 6],
 ) {
-  turbines = turbines_of(samples)
-  histories = List.filled_by(turbines.size, at => History {
+  unmarked = turbines_of(samples)
+  histories = List.filled_by(unmarked.size, at => History {
     was_off: were_off[at],
     stopped_minutes: minutes[at],
   })
 
-  for allowance in every_total(turbines) {
-    expect targets_after(histories, turbines, allowance)
-      == model_targets(histories, turbines, allowance)
+  for turbines in [unmarked, with_marks(unmarked, marks)] {
+    for allowance in every_total(turbines) {
+      expect targets_after(histories, turbines, allowance)
+        == model_targets(histories, turbines, allowance)
+    }
   }
 }
 
@@ -101,11 +115,7 @@ fn history_from(earlier: [PeriodPlan], farm: Int, turbine: Int) -> History {
   }
 }
 
-test "each period is its scenario's own plan, with the model's targets" (
-  sample: SmallScenario,
-  seed: u64,
-) {
-  outage = sample.outage(seed)
+fn expect_periods_as_model(outage: Outage) {
   periods = plan_outage(outage).periods
   expect periods.size == outage.periods.size
   var scenario = outage.scenario
@@ -123,5 +133,33 @@ test "each period is its scenario's own plan, with the model's targets" (
       expect planned.turbines.map(turbine => turbine.target_kw)
         == model_targets(histories, farm.turbines, planned.allowance_kw)
     }
+  }
+}
+
+test "each period is its scenario's own plan, with the model's targets" (
+  sample: SmallScenario,
+  seed: u64,
+) {
+  expect_periods_as_model(sample.outage(seed))
+}
+
+test "marks last through an outage, and change only which turbines run" (
+  sample: SmallScenario,
+  seed: u64,
+  marks: [[Bool; 6]; 6],
+) {
+  var outage = sample.outage(seed)
+  unmarked = plan_outage(outage)
+  for at, edit farm in outage.scenario.farms {
+    farm.turbines = with_marks(farm.turbines, marks[at])
+  }
+
+  expect_periods_as_model(outage)
+
+  marked = plan_outage(outage)
+  expect marked.cables == unmarked.cables
+  for at, period in marked.periods {
+    expect period.plan.farms.map(farm => (farm.allowance_kw, farm.bottleneck))
+      == unmarked.periods[at].plan.farms.map(farm => (farm.allowance_kw, farm.bottleneck))
   }
 }

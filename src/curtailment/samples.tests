@@ -44,6 +44,14 @@ pub fn turbines_of(samples: [SmallTurbine]) -> List<Turbine> {
   })
 }
 
+// Sets these marks, except on a turbine with no minimum, which would be refused.
+pub fn with_marks(turbines: [Turbine], marks: [Bool]) -> List<Turbine> {
+  List.filled_by(turbines.size, at => Turbine {
+    ..turbines[at],
+    keep_running: marks[at] and turbines[at].minimum_kw > 0,
+  })
+}
+
 // Finds the totals that the turbines can give by trying every target of each.
 pub fn every_total(turbines: [Turbine]) -> List<Int> {
   var totals = Set.of([0])

@@ -28,7 +28,7 @@ proof fn add_up_in_any_order(turns: [Turn], ranges: [Range]) {
 proof fn idle_come_last(turns: [Turn]) {
   require turns.sorted((a, b) => a.comes_before(b))
   claim every at, turn in turns {
-    turn.is_idle == (at >= turns.count(other => not other.is_idle))
+    (turn.stage is :idle) == (at >= turns.count(other => other.stage is not :idle))
   }
 
   if turns.size > 0 { idle_come_last(turns[..turns.size - 1]) }
@@ -111,7 +111,7 @@ proof fn deciding_in_turn_spares(
   turns: [Turn],
   targets: [Int],
 ) {
-  require are_turns_of(turns, histories, turbines), can_follow(turbines, targets)
+  require are_turns_of(turns, histories, turbines, targets.sum()), can_follow(turbines, targets)
   require are_decided_in(turns, turbines, targets)
   claim spare_the_turbines(turbines, were_running(histories), targets)
 
@@ -129,7 +129,7 @@ proof fn deciding_in_turn_spares(
       turns.map(turn => turbines[turn.at]),
       turns.map(turn => ranges_of(turbines, targets)[turn.at]),
       turns.map(turn => preferred[turn.at]),
-      turns.count(turn => not turn.is_idle),
+      turns.count(turn => turn.stage is not :idle),
       targets.sum(),
       turns.size,
     )
