@@ -433,6 +433,16 @@ test "a mark is read, and is written only where it's set" {
       + `{"name":"S3","available_kw":1000,"minimum_kw":400,"keep_running":true}]`
 }
 
+test "a marked turbine keeps running, whether its scenario is read or built" with scenarios {
+  with_tool(() => {
+    marked = plan_of(with_mark("true"))
+    expect marked == curtailment.plan(samples.marked_skua(1000))
+    expect marked.farms[0].turbines.map(turbine => turbine.target_kw) == [500, 0, 500]
+    expect plan_of(with_mark("false")).farms[0].turbines.map(turbine => turbine.target_kw)
+      == [500, 500, 0]
+  })
+}
+
 test "a mark is true or false" with scenarios {
   (mark, reason) = each(
     (`"yes"`, "must be true or false"),

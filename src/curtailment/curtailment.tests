@@ -1,4 +1,4 @@
-import ./samples { SmallScenario, farm, grid }
+import ./samples { SmallScenario, farm, grid, marked_skua }
 
 test "a plan has each turbine's target and status, and the cable behind each cut" {
   west = Farm {
@@ -78,4 +78,56 @@ test "a cable's reported load is what the targets put on it, rounded up" (sample
     expect cable.load_kw == exact.to_int(:up)
     expect cable.load_kw <= cable.limit_kw == scenario.cable_limits_kw[cable.name]
   }
+}
+
+fn first_targets(scenario: Scenario) -> List<Int> {
+  plan(scenario).farms[0].turbines.map(turbine => turbine.target_kw)
+}
+
+test "other turbines stop in a marked one's place, and those that run share in listed order" {
+  expect plan(marked_skua(1000)).farms[0].turbines == [
+    TurbinePlan { name: "S1", target_kw: 500, status: :reduced, bottleneck: "North" },
+    TurbinePlan { name: "S2", target_kw: 0, status: :stopped, bottleneck: "North" },
+    TurbinePlan { name: "S3", target_kw: 500, status: :reduced, bottleneck: "North" },
+  ]
+
+  expect first_targets(marked_skua(500)) == [0, 0, 500]
+  expect first_targets(marked_skua(1001, [1, 2])) == [0, 500, 501]
+  expect first_targets(marked_skua(1501)) == [500, 500, 501]
+
+  var larger = marked_skua(1000)
+  larger.farms[0].turbines[2].available_kw = 2000
+  larger.farms[0].turbines[2].minimum_kw = 700
+  expect first_targets(larger) == [0, 0, 1000]
+}
+
+test "low wind stops a marked turbine" {
+  var calm = marked_skua(1000)
+  calm.farms[0].turbines[2].available_kw = 300
+  expect first_targets(calm) == [500, 500, 0]
+  expect plan(calm).farms[0].turbines[2]
+    == TurbinePlan { name: "S3", target_kw: 0, status: :low_wind, bottleneck: none }
+}
+
+test "a mark can't overload a cable, and the listed order decides among marked turbines" {
+  expect first_targets(marked_skua(399)) == [0, 0, 0]
+  expect first_targets(marked_skua(799, [1, 2])) == [0, 799, 0]
+}
+
+test "a farm isn't cut further to keep a marked turbine running" {
+  (limit_kw, expected) = each((700, [0, 700]), (900, [900, 0]), (1000, [400, 600]))
+  var scenario = marked_skua(limit_kw)
+  scenario.farms[0].turbines = [
+    Turbine { name: "U", available_kw: 1000, minimum_kw: 400 },
+    Turbine { name: "M", available_kw: 700, minimum_kw: 600, keep_running: true },
+  ]
+
+  expect first_targets(scenario) == expected
+}
+
+test "a mark gives a farm no priority over an older one, or a peer" {
+  (year, limit_kw, allowances) = each((2010, 3300, [0, 3000]), (2021, 600, [0, 600]))
+  var scenario = marked_skua(limit_kw)
+  scenario.farms.push(farm("Tern", year, 3000, [("North", 1)]))
+  expect plan(scenario).farms.map(planned => planned.allowance_kw) == allowances
 }

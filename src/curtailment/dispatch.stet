@@ -85,13 +85,18 @@ spec fn range_at(turbine: Turbine, target: Int) -> Range {
   }
 }
 
-// Returns a target for each turbine. Each in listed order runs if it can.
+// Returns a target for each turbine. Each in listed order runs if it can, the marked ones first.
 pub fn targets(turbines: [Turbine], allowance: Kilowatts) -> List<Int> {
   proved require full_output(turbines) <= max_kw, can_give(turbines, allowance, allowance)
   claim can_follow(turbines, result)
   claim result.sum() == allowance
   claim stop_only_as_needed(turbines, result)
   claim share_by_range(turbines, result)
+
+  // With no history, the queue is the list. An unmarked farm is spared the cost of sorting it.
+  if turbines.any(turbine => turbine.keep_running) {
+    return targets_after(List.filled(turbines.size, History {}), turbines, allowance)
+  }
 
   ranges =
     choose_ranges(turbines, turbines.size, turbines.size, Totals.of([]), allowance, allowance)

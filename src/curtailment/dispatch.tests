@@ -1,4 +1,4 @@
-import ./samples { SmallTurbines, every_total, turbine, turbines_of }
+import ./samples { SmallTurbines, every_total, turbine, turbines_of, with_marks }
 
 test "equal turbines share a cut to the kilowatt" {
   three = [turbine(400, 1000), turbine(400, 1000), turbine(400, 1000)]
@@ -69,6 +69,31 @@ test "the turbines that run are the first choice that works, in listed order" (
     }
 
     expect targets(turbines, allowance).map(target => target > 0) == expected
+  }
+}
+
+test "a marked turbine stops only if no choice would run it beside the marked ones that do run" (
+  samples: SmallTurbines,
+  marks: [Bool; 6],
+) {
+  turbines = with_marks(turbines_of(samples), marks)
+  for allowance in every_total(turbines) {
+    given = targets(turbines, allowance)
+    var kept = List<Turbine>(), spare = List<Turbine>()
+    for at, each_turbine in turbines {
+      if not each_turbine.keep_running {
+        spare.push(each_turbine)
+      } else if given[at] > 0 {
+        kept.push(each_turbine)
+      }
+    }
+
+    for at, missed in turbines {
+      if not missed.keep_running or given[at] > 0 or not missed.can_run() { continue }
+      low = kept.sum(other => Int(other.minimum_kw)) + missed.minimum_kw
+      high = kept.sum(other => Int(other.available_kw)) + missed.available_kw
+      expect not every_total(spare).any(total => low <= allowance - total <= high)
+    }
   }
 }
 

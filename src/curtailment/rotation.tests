@@ -105,6 +105,17 @@ test "with no history, the targets are those of a scenario alone" (samples: Smal
   }
 }
 
+test "a scenario alone agrees with the model, whichever turbines are marked" (
+  samples: SmallTurbines,
+  marks: [Bool; 6],
+) {
+  turbines = with_marks(turbines_of(samples), marks)
+  for allowance in every_total(turbines) {
+    expect targets(turbines, allowance)
+      == model_targets(turbines.map(_ => History {}), turbines, allowance)
+  }
+}
+
 fn history_from(earlier: [PeriodPlan], farm: Int, turbine: Int) -> History {
   History {
     was_off: earlier.last() is some(last)
