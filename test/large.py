@@ -15,6 +15,10 @@ def ordinary_turbine():
     return {"available_kw": rng.randrange(15_000), "minimum_kw": rng.randrange(1_000, 3_000)}
 
 
+def sometimes_marked_turbine():
+    return {**ordinary_turbine(), "keep_running": rng.random() < 0.1}
+
+
 def on_or_off_turbine():
     kw = rng.randrange(10_000, 15_000, 10)
     return {"available_kw": kw, "minimum_kw": kw}
@@ -59,6 +63,15 @@ def only_the_newest_is_cut(farm_count):
     return json.dumps({"cable_limits_kw": {"A": full_kw - 1}, "farms": farms})
 
 
+def check_marks(turbines, targets):
+    """No unmarked turbine could stop and hand its target to a marked one that's stopped."""
+    pairs = list(zip(turbines, targets))
+    offered = [kw for turbine, kw in pairs if not turbine.get("keep_running")]
+    for turbine, target in pairs:
+        if turbine.get("keep_running") and target == 0:
+            assert not any(turbine["minimum_kw"] <= kw <= turbine["available_kw"] for kw in offered)
+
+
 def check(source, seconds=None):
     command = [os.environ["PROGRAM"], "--json"]
     run = subprocess.run(
@@ -77,6 +90,7 @@ def check(source, seconds=None):
             assert target == 0 or low <= target <= high
             if low <= high and target < high:
                 assert farm["fractions"][given["bottleneck"]] > 0
+        check_marks(farm["turbines"], targets)
         for cable, fraction in farm["fractions"].items():
             loads[cable] += Fraction(math.ceil(fraction * 10**9), 10**9) * sum(targets)
             loads_as_written[cable] += fraction * sum(targets)
@@ -93,3 +107,4 @@ check(make_scenario(1_000, 20, 200, 1, ordinary_turbine))
 check(make_scenario(4, 200, 3, 2, on_or_off_turbine))
 check(make_scenario(50, 4, 20, 3, largest_turbine))
 check(only_the_newest_is_cut(300), seconds=15)  # It takes under a second.
+check(make_scenario(1_000, 150, 200, 40, sometimes_marked_turbine))

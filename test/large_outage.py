@@ -36,6 +36,17 @@ def check_the_most_periods():
     assert cables[0].split() == ["North", "8,784,000", "263,520"]
 
 
+def check_a_marked_week():
+    """In a week of half hours, the queue reaches every turbine but the marked one."""
+    skua = make_farm("Skua", 2021, {"North": 1}, 150, lambda: (400, 1000))
+    skua["turbines"][-1]["keep_running"] = True
+    pair = [{"minutes": 30, "cable_limits_kw": {"North": kw}} for kw in (20_000, 150_000)]
+    scenario = {"cable_limits_kw": {"North": 0}, "farms": [skua]}
+    printed = json.loads(run(scenario, pair * 168, "--json"))
+    *others, marked = [turbine["stops"] for turbine in printed["farms"][0]["turbines"]]
+    assert marked == 0 and set(others) == {112, 113}
+
+
 def check_farm(farm, changes, plans, account):
     """Returns the number of cut periods that the running turbines could meet."""
     turbines = farm["turbines"]
@@ -91,5 +102,6 @@ def check_a_busy_grid(farm_count, turbine_count, period_count, make_range):
 
 
 check_the_most_periods()
+check_a_marked_week()
 check_a_busy_grid(20, 100, 500, lambda: (rng.randrange(1_000, 3_000), rng.randrange(15_000)))
 check_a_busy_grid(1, 200, 48, lambda: (rng.randrange(10_000, 15_000, 10),) * 2)
