@@ -95,8 +95,9 @@ pub fn plan(scenario: Scenario) -> Plan fails Problem {
   // Each cable is reported, in order, with its limit and its true load.
   claim if succeeds { are_loads_of(result.cables, scenario, result.allowances()) }
 
-  // Each turbine is stopped or in its range, and has the right status. None stops needlessly, the
-  // rest share in proportion, their targets add up, and every cut names a cable.
+  // Each turbine is stopped or in its range, and has the right status. None stops needlessly, no
+  // marked one stops where unmarked ones could, the rest share in proportion, their targets add up,
+  // and every cut names a cable.
   claim if succeeds {
     every at, farm in scenario.farms { result.farms[at].is_plan_for(farm) }
   }
@@ -168,7 +169,9 @@ spec fn Plan.reports(self, ledger: Ledger) -> Bool {
 }
 
 pub spec fn FarmPlan.is_plan_for(self, farm: Farm) -> Bool {
-  @keeps_rules_for(farm) and dispatch.stop_only_as_needed(farm.turbines, @targets())
+  @keeps_rules_for(farm)
+    and dispatch.stop_only_as_needed(farm.turbines, @targets())
+    and dispatch.keep_the_marked_running(farm.turbines, @targets())
 }
 
 // What holds however it was decided which turbines run.

@@ -20,7 +20,8 @@ pub fn plan_outage(outage: Outage) -> OutagePlan fails OutageProblem {
   claim succeeds == outage.is_valid()
   claim if succeeds { result.periods.size == outage.periods.size }
 
-  // Every period keeps the rules, and its turbines don't stop or start needlessly.
+  // Every period keeps the rules, and its turbines don't stop or start needlessly. No marked one
+  // stops where unmarked ones could, unless it's idle and no turbine has to stop or start.
   claim if succeeds {
     every at in 0..outage.periods.size { is_period_of(outage, result.periods, at) }
   }
@@ -61,6 +62,8 @@ pub spec fn is_period_of(outage: Outage, periods: [PeriodPlan], at: Int) -> Bool
     and period.plan.keeps_rules_for(scenario)
     and if at > 0 {
       period.plan.spares_the_turbines(scenario, periods[at - 1].plan)
+    } else {
+      period.plan.keeps_the_marked_running(scenario)
     }
 }
 
@@ -83,8 +86,18 @@ pub spec fn Plan.keeps_rules_for(self, scenario: Scenario) -> Bool {
 }
 
 pub spec fn Plan.spares_the_turbines(self, scenario: Scenario, before: Plan) -> Bool {
-  @farms.size == before.farms.size == scenario.farms.size and every at, farm in scenario.farms {
-    dispatch.spare_the_turbines(farm.turbines, before.farms[at].are_running(), @farms[at].targets())
+  @farms.size == before.farms.size == scenario.farms.size
+    and every at, farm in scenario.farms { @farms[at].spares(farm, before.farms[at].are_running()) }
+}
+
+pub spec fn FarmPlan.spares(self, farm: Farm, ran_before: [Bool]) -> Bool {
+  dispatch.spare_the_turbines(farm.turbines, ran_before, @targets())
+    and dispatch.spare_the_marked(farm.turbines, ran_before, @targets())
+}
+
+pub spec fn Plan.keeps_the_marked_running(self, scenario: Scenario) -> Bool {
+  @farms.size == scenario.farms.size and every at, farm in scenario.farms {
+    dispatch.keep_the_marked_running(farm.turbines, @farms[at].targets())
   }
 }
 
@@ -119,6 +132,12 @@ fn plan_periods(outage: Outage) -> (List<PeriodPlan>, List<List<History>>) {
 
     invariant every own in histories { are_within(own, elapsed) }
     invariant if at > 0 { end_with(histories, periods[at - 1].plan) }
+    invariant if at == 0 {
+      every own in histories {
+        every history in own { not history.was_off }
+      }
+    }
+
     invariant every done in 0..at { is_period_of(outage, periods, done) }
 
     prove outage.admits_period(at)
@@ -128,6 +147,7 @@ fn plan_periods(outage: Outage) -> (List<PeriodPlan>, List<List<History>>) {
     planned = plan_after(histories, scenario)
     proof is_in_bounds(planned, scenario, outage.scenario)
     prove if at > 0 { planned.spares_the_turbines(scenario, periods[at - 1].plan) }
+    prove if at == 0 { planned.keeps_the_marked_running(scenario) }
     record(edit histories, planned, period.minutes, proof_only(elapsed))
     periods.push(PeriodPlan { start, minutes: period.minutes, plan: planned })
     elapsed += period.minutes
@@ -155,11 +175,7 @@ fn plan_after(histories: [List<History>], scenario: Scenario) -> Plan {
   claim result.keeps_rules_for(scenario)
   claim result.is_allocated_as(scenario)
   claim every at, farm in result.farms {
-    dispatch.spare_the_turbines(
-      scenario.farms[at].turbines,
-      were_running(histories[at]),
-      farm.targets(),
-    )
+    farm.spares(scenario.farms[at], were_running(histories[at]))
   }
 
   ledger = ranks.allocate(scenario)
@@ -174,11 +190,7 @@ fn plan_after(histories: [List<History>], scenario: Scenario) -> Plan {
     }
 
     invariant every done, planned in farms {
-      dispatch.spare_the_turbines(
-        scenario.farms[done].turbines,
-        were_running(histories[done]),
-        planned.targets(),
-      )
+      planned.spares(scenario.farms[done], were_running(histories[done]))
     }
 
     targets = dispatch.targets_after(histories[at], farm.turbines, ledger.allowances[at])

@@ -14,6 +14,10 @@ pub spec fn were_running(histories: [History]) -> [Bool] {
   histories.map(history => not history.was_off)
 }
 
+spec fn are_blank(histories: [History]) -> Bool {
+  every history in histories { history == History {} }
+}
+
 fn is_idle(turbine: Turbine, history: History) -> Bool {
   turbine.minimum_kw > 0 and history.was_off
 }
@@ -33,13 +37,21 @@ fn needs_no_change(histories: [History], turbines: [Turbine], allowance: Kilowat
   together.low <= allowance <= together.high
 }
 
-// If those turbines can carry on, they're the only ones with a minimum that run.
+// If the running turbines can carry on, they're the only ones with a minimum that run.
 pub spec fn spare_the_turbines(turbines: [Turbine], ran_before: [Bool], targets: [Int]) -> Bool {
   not can_carry_on(turbines, ran_before, targets.sum()) or every at, turbine in turbines {
     if turbine.minimum_kw > 0 {
       ((targets.get(at) else 0) > 0)
         == (ran_before.get(at) == true and turbine.minimum_kw <= turbine.available_kw)
     }
+  }
+}
+
+// A marked turbine stops for no unmarked one, unless it was at 0 and the running ones can carry on.
+pub spec fn spare_the_marked(turbines: [Turbine], ran_before: [Bool], targets: [Int]) -> Bool {
+  every at, turbine in turbines {
+    waits = ran_before.get(at) == false and can_carry_on(turbines, ran_before, targets.sum())
+    if turbine.keep_running and not waits { stops_only_for_marked(turbines, targets, at) }
   }
 }
 
@@ -62,6 +74,8 @@ pub fn targets_after(histories: [History], turbines: [Turbine], allowance: Kilow
   claim share_by_range(turbines, result)
   claim are_decided_in(turns_of(histories, turbines, allowance), turbines, result)
   claim spare_the_turbines(turbines, were_running(histories), result)
+  claim spare_the_marked(turbines, were_running(histories), result)
+  claim if are_blank(histories) { stop_marked_last(turbines, result) }
 
   turns = turns_of(histories, turbines, allowance)
   in_turn = turns.map(turn => turbines[turn.at])
@@ -88,6 +102,8 @@ pub fn targets_after(histories: [History], turbines: [Turbine], allowance: Kilow
   given = share_out(allowance, ranges)
   prove ranges_of(turbines, given) == ranges
   proof deciding_in_turn_spares(histories, turbines, turns, given)
+  proof marked_go_first(histories, turbines, turns, given)
+  proof if are_blank(histories) { queue_is_the_list(histories, turbines, turns, given) }
   given
 }
 

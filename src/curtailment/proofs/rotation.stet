@@ -73,7 +73,8 @@ proof fn gives_within(turbines: [Turbine], ranges: [Range], low: Int, high: Int)
   }
 }
 
-// If no turbine has to stop or start, then none of the first `count` does.
+// If `preferred` meets the allowance, and suits each of the first `count` turbines at least as well
+// as what was chosen, then it's what was chosen for them.
 proof fn gets_preferred(
   turbines: [Turbine],
   chosen: [Range],
@@ -83,7 +84,11 @@ proof fn gets_preferred(
   count: Int,
 ) {
   require 0 <= count <= chosen.size, chosen.size == preferred.size == turbines.size
-  require every at, range in preferred { range == range_if(at < first_idle, turbines[at]) }
+  require every at, range in preferred { range == stopped or range == running(turbines[at]) }
+  require every at in 0..count {
+    preferred[at] == chosen[at] or preferred[at] == range_if(at < first_idle, turbines[at])
+  }
+
   require least(preferred) <= allowance <= most(preferred)
   require every at, range in chosen {
     range == running(turbines[at]) or (range == stopped and turbines[at].minimum_kw > 0)
