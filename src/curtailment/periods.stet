@@ -138,6 +138,7 @@ fn plan_periods(outage: Outage) -> (List<PeriodPlan>, List<List<History>>) {
       }
     }
 
+    // The claim grows by a period in each pass.
     invariant every done in 0..at { is_period_of(outage, periods, done) }
 
     prove outage.admits_period(at)
