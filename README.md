@@ -68,6 +68,19 @@ names are kept and compared exactly, so `" North"` isn't `"North"`.
 A refused limit or fraction is named, as in `the fraction of farm "Skua" on cable "North" must be 0
 to 1`. A farm with no usable name is given by its position, where `farms[0]` is the first.
 
+## Keeping a turbine running
+
+Mark a turbine with `"keep_running": true`, and its farm's other turbines stop in its place. It
+shares as any running turbine does, so it may be `reduced`. A mark changes no farm's allowance, so a
+marked turbine still stops:
+
+- for low wind;
+- if the allowance can't be met with it, given which of the marked turbines before it run;
+- in an outage, while it's idle and the running turbines can meet the allowance (see below).
+
+A scenario is refused if `keep_running` isn't `true` or `false`, or if a marked turbine's minimum is
+0. In code, write `Turbine { …, keep_running: true }`. Left out, it's `false`.
+
 ## A whole outage
 
 With `--outage`, the command reads a scenario, a start and some periods:
@@ -81,7 +94,7 @@ With `--outage`, the command reads a scenario, a start and some periods:
 
 Periods follow one another from `start`, which has Z or an offset. Only `minutes` is needed in a
 period. The other fields change just the values that they name, until they're changed again, and a
-farm may gain a fraction on any of the scenario's cables.
+farm may gain a fraction on any of the scenario's cables. A period can't change a mark.
 
     out/curtail --outage examples/periods.json
 
@@ -117,8 +130,13 @@ turbine is idle if its minimum is above 0 and its target in the period before wa
 reason. A farm's turbines are queued by their minutes so far as `stopped`, most first, and then as
 listed.
 
-1. In the queue's order, each turbine that isn't idle runs if the allowance can still be met with it.
-2. Then, from the queue's back, each idle turbine stays at 0 if it can still be met without it.
+1. In the queue's order, each marked turbine that isn't idle runs if the allowance can still be met
+   with it.
+2. So does each marked one that's idle, unless the turbines that were running, and still have wind,
+   can together meet the allowance. Then it's left to step 4.
+3. So does each unmarked turbine that isn't idle.
+4. Then, from the queue's back, each other idle turbine stays at 0 if the allowance can still be met
+   without it.
 
 "Still" means given the choices so far, with the undecided turbines free to do either.
 
@@ -222,8 +240,8 @@ number.
 ## What's proved
 
 `plan` ends, and doesn't panic, on every scenario. It refuses one only for a blank or repeated name,
-a cable with no limit or a farm over a terawatt, and it always refuses those. For every plan that it
-returns:
+a cable with no limit, a farm over a terawatt or a marked turbine whose minimum is 0, and it always
+refuses those. For every plan that it returns:
 
 - No farm, turbine, cable or bottleneck has a blank name.
 - No cable carries more than its limit, and its reported load is its true load, rounded up.
@@ -240,8 +258,10 @@ returns:
 - So if a cut farm's turbines could give one more kilowatt, its percentage is at most that kilowatt
   behind any peer that has as large a fraction on its bottleneck.
 - A turbine whose minimum is above 0 is stopped only for low wind, or if its farm's allowance can't
-  be met with it, given which of the turbines before it run.
-- The other turbines give their minimums, and share the rest of the allowance in proportion to their
+  be met with it, given which of the turbines before it run. Marked turbines count as listed first.
+- A marked turbine isn't stopped where unmarked ones could stop in its place: any other way to meet
+  the allowance that runs it stops a marked turbine that the plan runs.
+- The running turbines give their minimums, and share the rest of the allowance in proportion to their
   ranges. Each is less than a kilowatt from its exact share.
 - Each turbine's status (`full`, `reduced`, `stopped` or `low_wind`) agrees with its target and wind.
 
@@ -252,16 +272,18 @@ large enough scenario can still run out of either (see Speed).
 exactly those that are listed above. For every plan that it returns:
 
 - A period's changes set just the values that they name, and carry over to the next period.
-- Each period keeps all of the rules above, except the one on which turbines stop. Its allowances,
+- Each period keeps all of the rules above, except the two on which turbines stop. Its allowances,
   bottlenecks and loads are those that `plan` gives for its scenario.
 - If the turbines that were running, and still have wind, can together meet their farm's allowance,
   no turbine with a minimum is started, or stopped except for low wind.
+- A marked turbine isn't stopped where unmarked ones could stop in its place, unless it's idle and
+  the rule before this one has it wait.
 - A farm's delivered energy, and its loss to each cable that was ever its bottleneck, are the exact
   sums rounded once, halves up. Its total loss, and each cable's, is the sum of those rounded losses.
 - The farms' losses and the cables' add up to the same.
 
-Given a farm's queue, it's also proved that each turbine in its turn stops, or if it's idle starts,
-only if the allowance can't be met otherwise. Some claims call the library's own functions, so
+Given a farm's queue, it's also proved that each turbine in its turn stops, or in step 4 starts, only
+if the allowance can't be met otherwise. Some claims call the library's own functions, so
 `stet prove` lists as assumed that those calls return.
 
 A fraction's rounding has a proof of its own, which starts from a positive one's digits and exponent.
@@ -273,8 +295,10 @@ nine-place number that isn't below it.
 - Which cable is named when several hold a farm back. This is compared with a slow model that raises
   the farms a step at a time, on farms from a few kilowatts to nearly a terawatt.
 - Which of a farm's turbines get the odd kilowatts when their shares are rounded.
-- The queue's order, and each turbine's stops and stopped minutes. A slow model tries every choice
-  of turbines in each period, and the account is compared with a count minute by minute.
+- The queue's order, among marked turbines too, and each turbine's stops and stopped minutes. A slow
+  model tries every choice of turbines in each period, and the account is compared with a count
+  minute by minute.
+- That marks change no allowance, bottleneck or load.
 - Each period's start and so the limit of the year 9999, each cable's bottleneck minutes, and the
   order of the account's cables and turbines.
 - Finding a fraction's sign, digits and exponent in the JSON. So the rule that no cable is
