@@ -298,7 +298,7 @@ nine-place number that isn't below it.
 - The queue's order, among marked turbines too, and each turbine's stops and stopped minutes. A slow
   model tries every choice of turbines in each period, and the account is compared with a count
   minute by minute.
-- That marks change no allowance, bottleneck or load.
+- That marks change no allowance or bottleneck.
 - Each period's start and so the limit of the year 9999, each cable's bottleneck minutes, and the
   order of the account's cables and turbines.
 - Finding a fraction's sign, digits and exponent in the JSON. So the rule that no cable is
