@@ -259,8 +259,8 @@ refuses those. For every plan that it returns:
   behind any peer that has as large a fraction on its bottleneck.
 - A turbine whose minimum is above 0 is stopped only for low wind, or if its farm's allowance can't
   be met with it, given which of the turbines before it run. Marked turbines count as listed first.
-- A marked turbine isn't stopped where unmarked ones could stop in its place: any other way to meet
-  the allowance that runs it stops a marked turbine that the plan runs.
+- A marked turbine isn't stopped if unmarked ones could stop in its place and the farm would still
+  give exactly its allowance. It is stopped if keeping it running would cost even one kilowatt.
 - The running turbines give their minimums, and share the rest of the allowance in proportion to their
   ranges. Each is less than a kilowatt from its exact share.
 - Each turbine's status (`full`, `reduced`, `stopped` or `low_wind`) agrees with its target and wind.
@@ -272,19 +272,23 @@ large enough scenario can still run out of either (see Speed).
 exactly those that are listed above. For every plan that it returns:
 
 - A period's changes set just the values that they name, and carry over to the next period.
-- Each period keeps all of the rules above, except the two on which turbines stop. Its allowances,
-  bottlenecks and loads are those that `plan` gives for its scenario.
+- Each period keeps all of the rules above, except the two about which turbines are stopped. Its
+  allowances, bottlenecks and loads are those that `plan` gives for its scenario.
 - If the turbines that were running, and still have wind, can together meet their farm's allowance,
   no turbine with a minimum is started, or stopped except for low wind.
-- A marked turbine isn't stopped where unmarked ones could stop in its place, unless it's idle and
-  the rule before this one has it wait.
+- The rule above for marked turbines holds too, with one exception. Once a marked turbine is at 0,
+  even for low wind, it stays there for as long as the running turbines can meet the allowance.
 - A farm's delivered energy, and its loss to each cable that was ever its bottleneck, are the exact
   sums rounded once, halves up. Its total loss, and each cable's, is the sum of those rounded losses.
 - The farms' losses and the cables' add up to the same.
 
-Given a farm's queue, it's also proved that each turbine in its turn stops, or in step 4 starts, only
-if the allowance can't be met otherwise. Some claims call the library's own functions, so
-`stet prove` lists as assumed that those calls return.
+The four steps under "Which turbines run" are proved for whatever queue they're given: a turbine with
+a minimum is stopped in steps 1 to 3, or started in step 4, only if the allowance can't be met
+otherwise. Keeping the queue from one period to the next is only tested. A turbine with no minimum
+is outside every rule about needless stops, and is `stopped` whenever its share rounds to 0 kW.
+
+Some of these rules are stated by calling the library's own functions, such as `plan`. `stet prove`
+lists it as an assumption that those calls return.
 
 A fraction's rounding has a proof of its own, which starts from a positive one's digits and exponent.
 The fraction is accepted if, and only if, it's from 0.000000001 to 1, and it becomes the least
