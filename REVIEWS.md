@@ -59,3 +59,77 @@ NOTES.md gives each of these, so they aren't counted as bugs. Each was run, and 
 3. **A farm can be stopped while a newer one runs, even if its turbine is marked.** X and Y are peers,
    Z is newer, each can give 1,000 kW, and X's one turbine is marked, with a minimum of 900. Behind
    1,798 kW, X gets 0, Y 1,000 and Z 798. This follows from a rule that was settled before marks.
+
+## 2027-01-08, at 19af1e7
+
+Two small bugs, both in how things are named. No wrong target, allowance or account was found. The
+code hasn't changed since the review above, so its bug and its three questions are still open.
+
+### What was tried
+- The program from `stet release`, and README.md's examples, with the three that use the library.
+- 1,000 random outages with up to 19 turbines to a farm, megawatt to gigawatt sizes, long fractions
+  and awkward names. Splitting each period in two changed no plan or account, taking the marks off
+  changed no allowance or bottleneck, and the tables agreed with the JSON cell by cell.
+- 4,000 of those with one bad or repeated limit, fraction or wind, among names such as `*`,
+  `x].fractions.y` and 300 letters. Every refusal named the right period, farm, cable and turbine.
+- Invisible names, unknown fields that look like paths, a leap second, odd offsets, a byte-order mark,
+  UTF-16, a link, a pipe for a file, closed standard streams and a slow, non-blocking reader.
+- Other large shapes: a rank of 1,000 farms that all cross 1,000 cables, 200,000 ranks, 200,000
+  cables, and a week with every turbine near its minimum. Each took under 3 s. A year of ten-minute
+  wind for 16 farms of 100 (1.1 GB of JSON) took 48 s and 15 GB, twice README.md's 90 bytes a turbine.
+
+### Bug 1: in the tables, a cut can still name no cable
+The cable's name is only a direction mark, as can be left in an emptied cell of pasted text:
+
+```json
+{"cable_limits_kw": {"\u200e": 500}, "farms": [{"name": "Skua", "connected": "2021-09-15",
+  "fractions": {"\u200e": 1}, "turbines": [{"name": "S1", "available_kw": 1000, "minimum_kw": 400}]}]}
+```
+
+**The right answer** is a refusal, as for U+200B, or a table that shows something for the name. Rule 2
+says that every cut names its cable, and the owner had blank names refused because "a cut farm's
+Bottleneck is empty, just like an uncut farm's" (the ticket in d9d0a45).
+
+**The program** exits with 0, and prints no character at all for the name:
+
+```text
+Farm  Full kW  Allowance kW  Bottleneck
+Skua    1,000           500
+```
+
+The same happens with U+200F or U+061C, with a farm's or a turbine's name, and in an outage's tables.
+`--json` keeps the name. A soft hyphen or U+3164 is accepted as a name too, and is printed.
+
+### Bug 2: in an outage of 1 GiB or more, a refusal hides the farm and the turbine
+The year of wind above is accepted and planned. Add a last period to it, with -1 kW for one turbine.
+This shows the same with a padded file:
+
+```python
+import json
+farm = {"name": "Skua", "connected": "2021-09-15", "fractions": {"North": 1},
+        "turbines": [{"name": "S1", "available_kw": 1000, "minimum_kw": 400}]}
+print(json.dumps({"scenario": {"cable_limits_kw": {"North": 500}, "farms": [farm]},
+                  "start": "2027-03-01T06:00:00Z",
+                  "periods": [{"minutes": 10, "available_kw": {"Skua": {"S1": -1}}}]}).ljust(2**30), end="")
+```
+
+**The right answer** is what it prints for a file that's one byte shorter: `periods[0]: the available
+output of turbine "S1" of farm "Skua" must be 0 to 1000000000`. The ticket in 08861f5 asks for those
+names, and README.md gives no limit on a file's size.
+
+**The program** refuses it with `"periods[0].available_kw.*.*": must be 0 to 1000000000`.
+
+### For the owner to decide
+These follow from rules in README.md and NOTES.md, so they aren't counted as bugs. Each was run.
+
+1. **Two marked turbines take turns to stop, so both warranty tests are spoiled.** S1 and S2 are both
+   marked, and run from 400 to 1,000 kW. With limits of 500, 2,000 and 500, the targets are 500/0,
+   1,000/1,000 and 0/500. S1 could have run throughout, at no cost.
+2. **A 2 kW change in one farm's wind can stop a peer, marked or not.** X and Y are peers behind 1,500
+   kW, each with one turbine whose minimum is 900. X's is marked, and has 1,000 kW. While Y's wind goes
+   999, 1,001, 999, 1,001, the farms swap in every period, and each stops twice. Rule 9 spares turbines
+   only within a farm. If the two are alike, the one that's listed second bears the whole outage's loss.
+3. **A farm that barely touches a cable is stopped whole for it.** An older farm with 1 on North fills
+   its 1,000 kW. A newer one of 500,000 kW, with 0.000001 on North, gets 0. One kilowatt from the older
+   farm would let it run in full. A load-flow study can give such fractions, and only those below
+   0.000000001 are refused as noise.
