@@ -77,6 +77,9 @@ pub fn targets_after(histories: [History], turbines: [Turbine], allowance: Kilow
   claim spare_the_marked(turbines, were_running(histories), result)
   claim if are_blank(histories) { stop_marked_last(turbines, result) }
 
+  // Totals can take minutes and gigabytes, and none are worked out for a farm that isn't cut.
+  claim if allowance == full_output(turbines) { Totals.including_first never called }
+
   turns = turns_of(histories, turbines, allowance)
   in_turn = turns.map(turn => turbines[turn.at])
   first_idle = turns.count(turn => turn.stage is not :idle)
