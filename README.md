@@ -303,6 +303,8 @@ nine-place number that isn't below it.
   model tries every choice of turbines in each period, and the account is compared with a count
   minute by minute.
 - That marks change no allowance or bottleneck.
+- That a rank that isn't cut takes little time and memory. All that's proved of it is that splitting
+  an uncut farm's allowance among its turbines starts no subset-sum search (see Speed).
 - Each period's start and so the limit of the year 9999, each cable's bottleneck minutes, and the
   order of the account's cables and turbines.
 - Finding a fraction's sign, digits and exponent in the JSON. So the rule that no cable is
@@ -323,6 +325,8 @@ are slower, both only in a rank (the farms of one connection day) that has to be
   200 MB. Time adds up over such farms, and memory over those of one rank. A contrived farm of 28
   turbines, each twice the last, takes 8 GB, so limit the memory if you don't trust the scenario.
 
-An outage takes about that time for each period. Every period's plan is kept in memory, at about 90
-bytes for each turbine. 527,040 periods of 3 turbines take 2 s and 500 MB. A week of half hours for
-300 farms of 150 turbines takes 4 s and 1.3 GB, and its JSON is 2.3 GB.
+An outage takes about that time for each period, so a rank that isn't cut is quick, whichever of its
+turbines are idle or marked. Every period's plan is kept in memory, at about 90 bytes for each
+turbine, and about as much again if the period sets every turbine's wind. 527,040 periods of 3
+turbines take 2 s and 500 MB. A week of half hours for 300 farms of 150 turbines takes 4 s and
+1.3 GB, and its JSON is 2.3 GB.

@@ -2,7 +2,7 @@
 
 part rotation, proofs/marks, proofs/rotation
 
-import ./totals { Totals, can_give, gives_in_any_order }
+import ./totals { Totals, can_give, gives_in_any_order, gives_up_to_full }
 import ./turbines { Kilowatts, Turbine, can_follow, full_output, max_kw }
 
 // A turbine that could run is stopped only if the allowance can't be met with it, given which of
@@ -144,8 +144,7 @@ pub fn targets(turbines: [Turbine], allowance: Kilowatts) -> List<Int> {
     return targets_after(List.filled(turbines.size, History {}), turbines, allowance)
   }
 
-  ranges =
-    choose_ranges(turbines, turbines.size, turbines.size, Totals.of([]), allowance, allowance)
+  ranges = ranges_for(turbines, turbines.size, allowance)
   given = share_out(allowance, ranges)
   prove ranges_of(turbines, given) == ranges
   given
@@ -199,6 +198,31 @@ fn combined(ranges: [Range]) -> Range {
 
   prove least(ranges) <= most(ranges)
   Range { low: ranges.sum(range => range.low), high: ranges.sum(range => range.high) }
+}
+
+// Decides which turbines run, in the order given. Those from `first_idle` on run only if needed.
+fn ranges_for(turbines: [Turbine], first_idle: Size, allowance: Kilowatts) -> List<Range> {
+  proved require full_output(turbines) <= max_kw, can_give(turbines, allowance, allowance)
+  claim result.size == turbines.size
+  claim least(result) <= allowance <= most(result) <= full_output(turbines)
+  claim every at, range in result {
+    range == running(turbines[at])
+      or (range == stopped and (at >= first_idle or turbines[at].minimum_kw > 0))
+  }
+
+  claim are_stops_needed(turbines, result, first_idle, allowance, allowance)
+  claim are_starts_needed(turbines, result, first_idle, allowance, allowance)
+  claim if allowance == full_output(turbines) { Totals.including_first never called }
+
+  // A farm that isn't cut needs every turbine that has wind, so there's nothing to search for.
+  all_running = preferred_ranges(turbines, turbines.size)
+  prove most(all_running) == full_output(turbines)
+  if combined(all_running).high == allowance {
+    proof full_output_needs_all(turbines, all_running, first_idle)
+    return all_running
+  }
+
+  choose_ranges(turbines, turbines.size, first_idle, Totals.of([]), allowance, allowance)
 }
 
 // Decides which of the first `count` turbines run, so that all the turbines can give a total from

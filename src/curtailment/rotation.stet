@@ -86,7 +86,7 @@ pub fn targets_after(histories: [History], turbines: [Turbine], allowance: Kilow
   proof idle_come_last(turns)
   proof reordered(turns, turbines)
   proof gives_in_any_order(turbines, in_turn, allowance, allowance)
-  chosen = choose_ranges(in_turn, in_turn.size, first_idle, Totals.of([]), allowance, allowance)
+  chosen = ranges_for(in_turn, first_idle, allowance)
 
   // The odd kilowatts go by the listed order, and not by the queue's.
   var ranges = List.filled(turbines.size, stopped)

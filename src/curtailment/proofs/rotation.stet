@@ -62,6 +62,31 @@ proof fn needed_in_both_halves(
   claim are_starts_needed(turbines, front + back, first_idle, low, high)
 }
 
+proof fn full_output_needs_all(turbines: [Turbine], ranges: [Range], first_idle: Int) {
+  require ranges.size == turbines.size, every at, range in ranges { range == running(turbines[at]) }
+  claim are_starts_needed(
+    turbines,
+    ranges,
+    first_idle,
+    full_output(turbines),
+    full_output(turbines),
+  )
+
+  prove every at, range in ranges {
+    rest = full_output(turbines) - most(ranges[..at])
+    if range.high > 0 {
+      not can_give(turbines[at + 1..], rest, full_output(turbines) - least(ranges[..at]))
+    }
+  } by {
+    prove most(ranges[..at]) == full_output(turbines[..at])
+    gives_up_to_full(
+      turbines[at + 1..],
+      full_output(turbines) - most(ranges[..at]),
+      full_output(turbines) - least(ranges[..at]),
+    )
+  }
+}
+
 // Turbines that are each stopped or running can give any total that their ranges add up to.
 proof fn gives_within(turbines: [Turbine], ranges: [Range], low: Int, high: Int) {
   require ranges.size == turbines.size, least(ranges) <= high, low <= most(ranges)
