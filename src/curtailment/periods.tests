@@ -98,14 +98,43 @@ test "after a whole farm has stopped, its marked turbine is the first to start" 
   expect targets_of(planned) == ["500/0/500", "0/0/0", "0/0/900"]
 }
 
-test "marked turbines take turns if they can't all run" {
+test "marked turbines don't take turns if they can't all run" {
   periods = [500, 3000, 500, 0, 500].map(kw => north(kw))
   planned = plan_outage(outage_of(marked_skua(3000, [1, 2]), periods))
-  expect targets_of(planned) == ["0/500/0", "1000/1000/1000", "0/0/500", "0/0/0", "0/500/0"]
+  expect targets_of(planned) == ["0/500/0", "1000/1000/1000", "0/500/0", "0/0/0", "0/500/0"]
+}
+
+test "of two marked turbines, the one that's been stopped before stops again" {
+  planned = plan_outage(outage_of(marked_skua(3000, [0, 1]), [500, 3000, 500].map(kw => north(kw))))
+  expect targets_of(planned) == ["500/0/0", "1000/1000/1000", "500/0/0"]
+  expect stops_of(planned) == [(0, 0), (2, 120), (2, 120)]
+  expect energy_of(planned) == [(4000, 5000)]
+}
+
+test "of two idle marked turbines, the one with fewer stopped minutes starts" {
+  planned = plan_outage(outage_of(marked_skua(3000, [0, 1]), [500, 0, 500].map(kw => north(kw))))
+  expect targets_of(planned) == ["500/0/0", "0/0/0", "500/0/0"]
+}
+
+test "among marked turbines, fewer stopped minutes count for more than the listed order" {
+  var scenario = marked_skua(3000, [0, 1])
+  scenario.farms[0].turbines[0].minimum_kw = 600
+  planned = plan_outage(outage_of(scenario, [500, 3000, 700].map(kw => north(kw))))
+  expect targets_of(planned) == ["0/500/0", "1000/1000/1000", "0/700/0"]
+  expect stops_of(planned)[1] == (0, 0)
+}
+
+test "a marked turbine that's running comes before an idle one with fewer stopped minutes" {
+  planned = plan_outage(outage_of(marked_skua(3000, [0, 1]), [
+    north(500),
+    Period { ..north(3000), available_kw: change("Skua", "S1", 300) },
+    Period { ..north(500), available_kw: change("Skua", "S1", 1000) },
+  ]))
+  expect targets_of(planned) == ["500/0/0", "0/1000/1000", "0/500/0"]
 }
 
 test "a marked turbine that's running isn't stopped for one that's idle" {
-  // In the last period a turbine has to stop, and S3 is ahead of S2 in the queue.
+  // In the last period a turbine has to stop, so S3 would be free to start.
   planned = plan_outage(outage_of(marked_skua(3000, [1, 2]), [
     north(500),
     Period { ..north(2000), available_kw: change("Skua", "S3", 0) },
