@@ -26,6 +26,16 @@ pub fn plan_outage(outage: Outage) -> OutagePlan fails OutageProblem {
     every at in 0..outage.periods.size { is_period_of(outage, result.periods, at) }
   }
 
+  // Nor is a running one stopped where a marked one with more stopped minutes could be.
+  claim if succeeds {
+    every at in 1..outage.periods.size {
+      result.periods[at].plan.spares_the_least_stopped(
+        outage.scenario_after(at + 1),
+        result.periods[..at],
+      )
+    }
+  }
+
   // Its allowances, bottlenecks and loads are those of its scenario planned alone.
   claim if succeeds {
     every at, period in result.periods {
@@ -93,6 +103,28 @@ pub spec fn Plan.spares_the_turbines(self, scenario: Scenario, before: Plan) -> 
 pub spec fn FarmPlan.spares(self, farm: Farm, ran_before: [Bool]) -> Bool {
   dispatch.spare_the_turbines(farm.turbines, ran_before, @targets())
     and dispatch.spare_the_marked(farm.turbines, ran_before, @targets())
+}
+
+pub spec fn Plan.spares_the_least_stopped(self, scenario: Scenario, earlier: [PeriodPlan]) -> Bool {
+  before = earlier.last() else return false
+  @farms.size == before.plan.farms.size == scenario.farms.size
+    and every at, farm in scenario.farms {
+      dispatch.spare_the_least_stopped(
+        farm.turbines,
+        before.plan.farms[at].are_running(),
+        range_list(0, farm.turbines.size).map(turbine => stopped_minutes_in(earlier, at, turbine)),
+        @farms[at].targets(),
+      )
+    }
+}
+
+// How long these periods show the turbine as `stopped`.
+pub spec fn stopped_minutes_in(periods: [PeriodPlan], farm: Int, turbine: Int) -> Int {
+  periods.sum(period => if period.plan.stops(farm, turbine) { Int(period.minutes) } else { 0 })
+}
+
+pub spec fn Plan.stops(self, farm: Int, turbine: Int) -> Bool {
+  @farms.get(farm)?.turbines.get(turbine)?.status == :stopped
 }
 
 pub spec fn Plan.keeps_the_marked_running(self, scenario: Scenario) -> Bool {

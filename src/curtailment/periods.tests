@@ -143,6 +143,17 @@ test "a marked turbine that's running isn't stopped for one that's idle" {
   expect targets_of(planned) == ["0/500/0", "1000/1000/0", "0/500/0"]
 }
 
+// How many of Skua's turbines the cable has room for.
+type Room = Int where 0 <= it <= 3
+
+test "as many marked turbines run throughout as the tightest period has room for" (
+  rooms: [Room; 5],
+) {
+  marked: List<Int> = each([0, 1], [1, 2], [0, 1, 2])
+  planned = plan_outage(outage_of(marked_skua(3000, marked), rooms.map(room => north(room * 500))))
+  expect marked.count(at => stops_of(planned)[at] == (0, 0)) == min(marked.size, rooms.sorted()[0])
+}
+
 test "a loss goes to its own period's bottleneck" {
   farms = [farm("Skua", 2021, 1000, [("North", 1)]), farm("Gannet", 2016, 1000, [("North", 1)])]
   planned = plan_outage(outage_of(grid([("North", 3000), ("South", 100)], farms), [

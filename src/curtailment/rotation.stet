@@ -14,6 +14,10 @@ pub spec fn were_running(histories: [History]) -> [Bool] {
   histories.map(history => not history.was_off)
 }
 
+pub spec fn minutes_stopped(histories: [History]) -> [Int] {
+  histories.map(history => history.stopped_minutes)
+}
+
 spec fn are_blank(histories: [History]) -> Bool {
   every history in histories { history == History {} }
 }
@@ -55,6 +59,30 @@ pub spec fn spare_the_marked(turbines: [Turbine], ran_before: [Bool], targets: [
   }
 }
 
+// A marked turbine that was running stops for none that's been stopped for more `minutes`. Any
+// other way to meet the allowance that runs it stops a marked turbine that was running too, and
+// that has fewer minutes, or has as many and is listed earlier.
+pub spec fn spare_the_least_stopped(
+  turbines: [Turbine],
+  ran_before: [Bool],
+  minutes: [Int],
+  targets: [Int],
+) -> Bool {
+  ran_before.size == minutes.size == turbines.size and every others: List<Int>, at: Int {
+    if meet_alike(turbines, targets, others)
+        and runs_only_in(others, targets, turbines, at)
+        and turbines[at].keep_running
+        and ran_before[at] {
+      any ahead, turbine in turbines {
+        runs_only_in(targets, others, turbines, ahead)
+          and turbine.keep_running
+          and ran_before[ahead]
+          and (minutes[ahead] < minutes[at] or (minutes[ahead] == minutes[at] and ahead < at))
+      }
+    }
+  }
+}
+
 // Each turbine in its turn stops only if it has to, or if it's idle, starts only if it has to.
 spec fn are_decided_in(turns: [Turn], turbines: [Turbine], targets: [Int]) -> Bool {
   if not every turn in turns { 0 <= turn.at < turbines.size } { return false }
@@ -75,6 +103,12 @@ pub fn targets_after(histories: [History], turbines: [Turbine], allowance: Kilow
   claim are_decided_in(turns_of(histories, turbines, allowance), turbines, result)
   claim spare_the_turbines(turbines, were_running(histories), result)
   claim spare_the_marked(turbines, were_running(histories), result)
+  claim spare_the_least_stopped(
+    turbines,
+    were_running(histories),
+    minutes_stopped(histories),
+    result,
+  )
   claim if are_blank(histories) { stop_marked_last(turbines, result) }
 
   // Totals can take minutes and gigabytes, and none are worked out for a farm that isn't cut.

@@ -41,7 +41,9 @@ fn choose(histories: [History], turbines: [Turbine], allowance: Int) -> List<Cho
     at => if histories[at].was_off or choices[at] is :stops { Choice.stops } else { Choice.runs },
   )
 
-  marked = queue.filter(at => turbines[at].keep_running)
+  marked = queue
+    .filter(at => turbines[at].keep_running)
+    .sorted_by(at => (histories[at].stopped_minutes, at))
   var wanted = marked.filter(at => not idle[at])
   if not can_still_meet(allowance, turbines, as_before) { wanted += marked.filter(at => idle[at]) }
   wanted += queue.filter(at => not idle[at] and not marked.has(at))
