@@ -27,6 +27,8 @@
 11. My marked turbine isn't stopped where an unmarked one could stop in its place. That's within
     rules 5 and 9: the farm's allowance still has to be met, and an idle turbine may have to wait.
 12. With no turbine marked, every plan and account is what it was before there were marks.
+13. My marked turbine that's running isn't stopped where a marked one with more stopped minutes could
+    stop in its place.
 
 ## Other rules
 - Settled by the owner: in rule 9, the running turbines have to meet the allowance all together. Once
@@ -37,7 +39,7 @@
 - A mark (`keep_running`) changes no farm's allowance or bottleneck. So a marked turbine stops if its
   farm's allowance is below its minimum.
 - If a farm's marked turbines can't all run, the listed order decides among them. In an outage, those
-  that were running come before the idle ones, and then the queue decides.
+  that were running come before the idle ones, and then those with the fewest stopped minutes.
 - A marked turbine whose minimum is 0 is refused even if it has no wind.
 - Fractions describe the grid during the outage, and none is negative. So a cable with a limit of 0
   stops every farm that still has a fraction above 0 on it.

@@ -127,13 +127,14 @@ South     1,000                  60
 
 **Which turbines run.** Each period is planned as its scenario would be alone, except for this. A
 turbine is idle if its minimum is above 0 and its target in the period before was 0, for whatever
-reason. A farm's turbines are queued by their minutes so far as `stopped`, most first, and then as
-listed.
+reason. A farm's turbines are queued by their minutes so far as `stopped`, and then as listed. Among
+unmarked turbines the most minutes come first, so they take turns to stop. Among marked ones the
+fewest come first, so the same ones keep running.
 
 1. In the queue's order, each marked turbine that isn't idle runs if the allowance can still be met
    with it.
 2. So does each marked one that's idle, unless the turbines that were running, and still have wind,
-   can together meet the allowance. Then it's left to step 4.
+   can together meet the allowance. Then it stays at 0.
 3. So does each unmarked turbine that isn't idle.
 4. Then, from the queue's back, each other idle turbine stays at 0 if the allowance can still be met
    without it.
@@ -278,14 +279,17 @@ exactly those that are listed above. For every plan that it returns:
   no turbine with a minimum is started, or stopped except for low wind.
 - The rule above for marked turbines holds too, with one exception. Once a marked turbine is at 0,
   even for low wind, it stays there for as long as the running turbines can meet the allowance.
+- A marked turbine that was running isn't stopped if unmarked ones, or marked ones that were idle or
+  have more stopped minutes, could stop in its place and the farm would still give exactly its
+  allowance. The minutes are those that the earlier periods show as `stopped`, and ties go as listed.
 - A farm's delivered energy, and its loss to each cable that was ever its bottleneck, are the exact
   sums rounded once, halves up. Its total loss, and each cable's, is the sum of those rounded losses.
 - The farms' losses and the cables' add up to the same.
 
 The four steps under "Which turbines run" are proved for whatever queue they're given: a turbine with
 a minimum is stopped in steps 1 to 3, or started in step 4, only if the allowance can't be met
-otherwise. Keeping the queue from one period to the next is only tested. A turbine with no minimum
-is outside every rule about needless stops, and is `stopped` whenever its share rounds to 0 kW.
+otherwise. The queue's order is proved only for marked turbines that were running. A turbine with no
+minimum is outside every rule about needless stops, and is `stopped` whenever its share rounds to 0 kW.
 
 Some of these rules are stated by calling the library's own functions, such as `plan`. `stet prove`
 lists it as an assumption that those calls return.
@@ -299,8 +303,8 @@ nine-place number that isn't below it.
 - Which cable is named when several hold a farm back. This is compared with a slow model that raises
   the farms a step at a time, on farms from a few kilowatts to nearly a terawatt.
 - Which of a farm's turbines get the odd kilowatts when their shares are rounded.
-- The queue's order, among marked turbines too, and each turbine's stops and stopped minutes. A slow
-  model tries every choice of turbines in each period, and the account is compared with a count
+- The queue's order among unmarked or idle turbines, and the account's stops and stopped minutes. A
+  slow model tries every choice of turbines in each period, and the account is compared with a count
   minute by minute.
 - That marks change no allowance or bottleneck.
 - That a rank that isn't cut takes little time and memory. All that's proved of it is that splitting

@@ -12,7 +12,7 @@ must terminate
 import format
 import json { Json }
 import time
-import ./dispatch { History, were_running }
+import ./dispatch { History, minutes_stopped, were_running }
 import ./fairness { fair_share_keeps_up, has_fair_share, keeps_up }
 import ./ledger { Ledger }
 import ./outage as outages { length_of, max_minutes }

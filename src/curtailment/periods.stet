@@ -151,6 +151,10 @@ fn plan_periods(outage: Outage) -> (List<PeriodPlan>, List<List<History>>) {
   claim result.0.size == outage.periods.size and can_add_up(result.0, outage.scenario)
   claim every at in 0..outage.periods.size { is_period_of(outage, result.0, at) }
   claim every at, period in result.0 { period.plan.is_allocated_as(outage.scenario_after(at + 1)) }
+  claim every at in 1..outage.periods.size {
+    result.0[at].plan.spares_the_least_stopped(outage.scenario_after(at + 1), result.0[..at])
+  }
+
   claim are_for_turbines_of(result.1, outage.scenario)
 
   var scenario = outage.scenario, periods = List<PeriodPlan>(), elapsed = 0
@@ -163,6 +167,7 @@ fn plan_periods(outage: Outage) -> (List<PeriodPlan>, List<List<History>>) {
     }
 
     invariant every own in histories { are_within(own, elapsed) }
+    invariant count_the_minutes_of(histories, periods)
     invariant if at > 0 { end_with(histories, periods[at - 1].plan) }
     invariant if at == 0 {
       every own in histories {
@@ -170,8 +175,11 @@ fn plan_periods(outage: Outage) -> (List<PeriodPlan>, List<List<History>>) {
       }
     }
 
-    // The claim grows by a period in each pass.
+    // The claims grow by a period in each pass.
     invariant every done in 0..at { is_period_of(outage, periods, done) }
+    invariant every done in 1..at {
+      periods[done].plan.spares_the_least_stopped(outage.scenario_after(done + 1), periods[..done])
+    }
 
     prove outage.admits_period(at)
     start = outage.time_after(elapsed) else never
@@ -180,6 +188,10 @@ fn plan_periods(outage: Outage) -> (List<PeriodPlan>, List<List<History>>) {
     planned = plan_after(histories, scenario)
     proof is_in_bounds(planned, scenario, outage.scenario)
     prove if at > 0 { planned.spares_the_turbines(scenario, periods[at - 1].plan) }
+    proof if at > 0 {
+      spared_by_the_plans_minutes(planned, scenario, histories, periods)
+    }
+
     prove if at == 0 { planned.keeps_the_marked_running(scenario) }
     record(edit histories, planned, period.minutes, proof_only(elapsed))
     periods.push(PeriodPlan { start, minutes: period.minutes, plan: planned })
@@ -197,19 +209,43 @@ proof fn is_in_bounds(planned: Plan, scenario: Scenario, given: Scenario) {
   claim planned.is_within(given)
 }
 
+proof fn spared_by_the_plans_minutes(
+  planned: Plan,
+  scenario: Scenario,
+  histories: [List<History>],
+  earlier: [PeriodPlan],
+) {
+  require earlier.size > 0, end_with(histories, earlier[earlier.size - 1].plan)
+  require count_the_minutes_of(histories, earlier), are_for_turbines_of(histories, scenario)
+  require planned.farms.size == scenario.farms.size
+  require every at, farm in planned.farms { farm.follows(scenario.farms[at], histories[at]) }
+  claim planned.spares_the_least_stopped(scenario, earlier)
+
+  prove every at, farm in scenario.farms {
+    minutes_stopped(histories[at])
+      == range_list(0, farm.turbines.size).map(turbine => stopped_minutes_in(earlier, at, turbine))
+  }
+}
+
 // There's a history for each turbine of each farm.
 spec fn are_for_turbines_of(histories: [List<History>], scenario: Scenario) -> Bool {
   histories.size == scenario.farms.size
     and every at, own in histories { own.size == scenario.farms[at].turbines.size }
 }
 
+// The farm's plan spares the turbines that their histories say it should.
+spec fn FarmPlan.follows(self, farm: Farm, histories: [History]) -> Bool {
+  ran_before = were_running(histories)
+  minutes = minutes_stopped(histories)
+  @spares(farm, ran_before)
+    and dispatch.spare_the_least_stopped(farm.turbines, ran_before, minutes, @targets())
+}
+
 fn plan_after(histories: [List<History>], scenario: Scenario) -> Plan {
   proved require scenario.is_valid(), are_for_turbines_of(histories, scenario)
   claim result.keeps_rules_for(scenario)
   claim result.is_allocated_as(scenario)
-  claim every at, farm in result.farms {
-    farm.spares(scenario.farms[at], were_running(histories[at]))
-  }
+  claim every at, farm in result.farms { farm.follows(scenario.farms[at], histories[at]) }
 
   ledger = ranks.allocate(scenario)
   proof every_farm_keeps_up(ledger)
@@ -223,7 +259,7 @@ fn plan_after(histories: [List<History>], scenario: Scenario) -> Plan {
     }
 
     invariant every done, planned in farms {
-      planned.spares(scenario.farms[done], were_running(histories[done]))
+      planned.follows(scenario.farms[done], histories[done])
     }
 
     targets = dispatch.targets_after(histories[at], farm.turbines, ledger.allowances[at])
@@ -243,6 +279,22 @@ spec fn end_with(histories: [List<History>], last: Plan) -> Bool {
     and every at, own in histories { were_running(own) == last.farms[at].are_running() }
 }
 
+spec fn count_the_minutes_of(histories: [List<History>], periods: [PeriodPlan]) -> Bool {
+  every farm, own in histories {
+    every turbine, history in own {
+      history.stopped_minutes == stopped_minutes_in(periods, farm, turbine)
+    }
+  }
+}
+
+// Just the turbines that the farm's plan stops have gained these minutes.
+spec fn gain_minutes(before: [History], after: [History], farm: FarmPlan, minutes: Int) -> Bool {
+  before.size == after.size == farm.turbines.size and every at, turbine in farm.turbines {
+    gained = if turbine.status is :stopped { minutes } else { 0 }
+    after[at].stopped_minutes == before[at].stopped_minutes + gained
+  }
+}
+
 // Adds a period to each turbine's history.
 fn record(
   edit histories: List<List<History>>,
@@ -257,7 +309,8 @@ fn record(
 
   claim end_with(histories, planned)
   claim every at, own in histories {
-    own.size == (old histories)[at].size and are_within(own, elapsed + minutes)
+    gain_minutes((old histories)[at], own, planned.farms[at], minutes)
+      and are_within(own, elapsed + minutes)
   }
 
   for at, farm in planned.farms {
@@ -268,6 +321,7 @@ fn record(
 fn histories_after(before: [History], farm: FarmPlan, minutes: Minutes) -> List<History> {
   proved require before.size == farm.turbines.size, are_within(before, max_minutes)
   claim result.size == before.size and were_running(result) == farm.are_running()
+  claim gain_minutes(before, result, farm, minutes)
   claim every at, after in result {
     after.stops <= after.stopped_minutes <= before[at].stopped_minutes + minutes
   }

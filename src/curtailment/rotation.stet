@@ -1,5 +1,5 @@
 // Chooses which turbines run in a period of an outage, so that they take turns to stop, and none
-// stops or starts needlessly. Marked turbines are the last to stop.
+// stops or starts needlessly. Marked turbines are the last to stop, and take no turns.
 
 part of dispatch
 
@@ -140,6 +140,7 @@ pub fn targets_after(histories: [History], turbines: [Turbine], allowance: Kilow
   prove ranges_of(turbines, given) == ranges
   proof deciding_in_turn_spares(histories, turbines, turns, given)
   proof marked_go_first(histories, turbines, turns, given)
+  proof least_stopped_go_first(histories, turbines, turns, given)
   proof if are_blank(histories) { queue_is_the_list(histories, turbines, turns, given) }
   given
 }
@@ -164,8 +165,10 @@ table stage_of(is_marked: Bool, was_idle: Bool, carries_on: Bool) -> Stage {
 // A turbine's position in its farm's list, and what sets its turn to be decided.
 data Turn { at: Int, stage: Stage, stopped_minutes: Int }
 
+// Unmarked turbines take turns to stop. Marked ones don't, since that would stop them all.
 fn Turn.is_queued_before(self, other: Turn) -> Bool {
   if @stopped_minutes == other.stopped_minutes { return @at < other.at }
+  if @stage is :marked | :marked_idle { return @stopped_minutes < other.stopped_minutes }
   @stopped_minutes > other.stopped_minutes
 }
 

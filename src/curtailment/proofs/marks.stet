@@ -63,6 +63,46 @@ proof fn marked_go_first(histories: [History], turbines: [Turbine], turns: [Turn
   }
 }
 
+proof fn least_stopped_go_first(
+  histories: [History],
+  turbines: [Turbine],
+  turns: [Turn],
+  targets: [Int],
+) {
+  require are_turns_of(turns, histories, turbines, targets.sum()), can_follow(turbines, targets)
+  require are_decided_in(turns, turbines, targets)
+  claim spare_the_least_stopped(
+    turbines,
+    were_running(histories),
+    minutes_stopped(histories),
+    targets,
+  )
+
+  ran_before = were_running(histories)
+  minutes = minutes_stopped(histories)
+  prove every others: List<Int>, at: Int {
+    if meet_alike(turbines, targets, others)
+        and runs_only_in(others, targets, turbines, at)
+        and turbines[at].keep_running
+        and ran_before[at] {
+      any ahead, turbine in turbines {
+        runs_only_in(targets, others, turbines, ahead)
+          and turbine.keep_running
+          and ran_before[ahead]
+          and (minutes[ahead] < minutes[at] or (minutes[ahead] == minutes[at] and ahead < at))
+      }
+    }
+  } by {
+    displaces_an_earlier(
+      turbines,
+      turns,
+      targets,
+      others,
+      turns.find_where(turn => turn.at == at) else 0,
+    )
+  }
+}
+
 proof fn queue_is_the_list(
   histories: [History],
   turbines: [Turbine],
