@@ -1,14 +1,7 @@
 # Notes
 
 ## Open questions about the spec
-- Should a farm give up power to keep a marked turbine running? Rule 5 says that it's never cut by
-  more than is needed, so it doesn't, and the turbine stops if the allowance can't be met with it.
-  Say M is marked and runs from 600 to 700 kW, and U runs from 400 to 1,000. Behind 900 kW, U gives
-  900 and M stops, although M alone could have given 700.
-- Should a marked turbine that's idle start again as soon as it can? Rule 9 says that none starts
-  while the running ones can meet the allowance, so it waits until they can't. Say S1 and S2 run from
-  400 to 1,000 kW, and the marked S3 has just got its wind back. Behind 1,500 kW they give 750 each,
-  and S3 is `stopped`. Behind 700 kW or 2,100, S3 starts.
+None.
 
 ## Rules that must always hold
 1. No cable carries more than its limit, by the fractions as I wrote them or by the rounded ones.
@@ -36,8 +29,15 @@
   ones would have done. Say A (600 kW), B and C (500 each) are running, D (400) is idle, and each is
   only on or off. For 1,000 kW, with A first in the queue, B and C stop and D starts.
 - Settled by the owner: an outage is refused if a period would start after the year 9999.
-- A mark (`keep_running`) changes no farm's allowance or bottleneck. So a marked turbine stops if its
-  farm's allowance is below its minimum.
+- Settled by the owner: a farm gives up no power for a mark (`keep_running`), and a mark doesn't lift
+  a farm to its minimum at a peer's cost. So marks change no allowance or bottleneck. Say M is marked
+  and runs from 600 to 700 kW, and U from 400 to 1,000. Behind 900 kW, U gives 900 and M stops.
+- Settled by the owner: an idle marked turbine waits while the running ones can meet the allowance.
+  Say S1 and S2 run from 400 to 1,000 kW, and the marked S3 has just got its wind back. Behind 1,500
+  kW they give 750 each, and S3 is `stopped`. Behind 700 kW or 2,100, S3 starts.
+- Settled by the owner: peers may swap from one period to the next, since each period's allowances
+  are those of its scenario alone.
+- Settled by the owner: seniority holds however small a farm's fraction is.
 - If a farm's marked turbines can't all run, the listed order decides among them. In an outage, those
   that were running come before the idle ones, and then those with the fewest stopped minutes.
 - A marked turbine whose minimum is 0 is refused even if it has no wind.

@@ -59,6 +59,10 @@ places and with or without an exponent. It's rounded up to nine places, from its
 and the plan and its loads go by that. One between 0 and 0.000000001 is refused, since it may be
 only noise, and to round it up could stop a whole farm.
 
+**A tiny fraction on a full cable can stop a whole farm,** because seniority holds however small the
+fraction is. If older farms fill North, a newer one with 0.000001 on it gets 0 kW. Writing 0 avoids
+that, but leaves the farm out of North's load, so what it really puts on the cable isn't counted.
+
 Power is in whole kilowatts, up to 1,000,000,000 for a cable or a farm, which keeps the arithmetic
 exact.
 
