@@ -240,7 +240,8 @@ test "a limit's refusal names its cable" with scenarios {
 }
 
 test "a fraction's refusal gives the position of a farm with no usable name" with scenarios {
-  name = each("", `"name": "",`, `"name": "\t",`, `"name": 5,`, `"name": null,`)
+  name =
+    each("", `"name": "",`, `"name": "\t",`, `"name": "\u200e",`, `"name": 5,`, `"name": null,`)
   source = skua("1.2").replace(`"name": "Skua",`, "").replace(`"turbines"`, name + `"turbines"`)
   with_tool(() => {
     expect refusal_of(source) == `the fraction of farms[0] on cable "North" must be 0 to 1`
@@ -423,6 +424,35 @@ fn with_mark(mark: Str, minimum: Str = "400") -> Text {
 
 fn for_an_hour(scenario: Str, period: Str = `{"minutes": 60}`) -> Text {
   `{"scenario": ` + scenario + `, "start": "2027-03-01T06:00:00Z", "periods": [` + period + "]}"
+}
+
+test "a name of only invisible characters is refused as an empty one is" with scenarios {
+  with_tool(() => {
+    for name in [
+      "\u{200e}",
+      "\u{200f}",
+      "\u{61c}",
+      "\u{ad}",
+      "\u{3164}",
+      "\u{fe0f}",
+      " \u{200e} ",
+    ] {
+      for renamed in ["North", "Skua", "S1"] {
+        source = json.encode(samples.marked_skua(500, []))
+        message = refusal_of(source.replace(renamed, "")) else panic("an empty name is refused")
+        expect refusal_of(source.replace(renamed, name)) == message
+        expect outage_refusal_of(for_an_hour(source.replace(renamed, name))) == message
+      }
+    }
+  })
+}
+
+test "any other name keeps its invisible characters" with scenarios {
+  source = json.encode(samples.marked_skua(500, [])).replace("North", "North\u{200e}")
+  with_tool(() => {
+    farm = plan_of(source).farms[0]
+    expect farm.allowance_kw == 500 and farm.bottleneck == "North\u{200e}"
+  })
 }
 
 test "a mark is read, and is written only where it's set" {

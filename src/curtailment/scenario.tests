@@ -27,8 +27,23 @@ test "a farm may give a terawatt and no more" {
   expect grid([], [huge]).check() fails :farm_too_large("Huge")
 }
 
-test "a name that's empty or only white space is refused in a scenario that's built in code" {
-  blank: Text = each("", "   ", "\t", "\r\n", "\u{a0}", "\u{3000} ", "\u{200b}")
+test "a name that's empty or shows nothing is refused in a scenario that's built in code" {
+  blank: Text = each(
+    "",
+    "   ",
+    "\t",
+    "\r\n",
+    "\u{a0}",
+    "\u{3000} ",
+    "\u{200b}",
+    "\u{200e}",
+    "\u{200f}",
+    "\u{61c}",
+    "\u{ad}",
+    "\u{3164}",
+    "\u{fe0f}",
+    " \u{200e} ",
+  )
   gannet = farm("Gannet", 2010, 9, [("A", 1)])
   skua = farm("Skua", 2020, 9, [(blank, 1)])
   expect grid([("A", 5), (blank, 5)], [gannet, skua]).check() fails :blank_cable
