@@ -15,6 +15,7 @@ import time
 import ./dispatch { History, minutes_stopped, were_running }
 import ./fairness { fair_share_keeps_up, has_fair_share, keeps_up }
 import ./ledger { Ledger }
+import ./names { shows_nothing }
 import ./outage as outages { length_of, max_minutes }
 import ./ranks
 import ./reading
@@ -63,14 +64,14 @@ pub spec fn Plan.allowances(self) -> [Int] { @farms.map(farm => farm.allowance_k
 pub spec fn FarmPlan.targets(self) -> [Int] { @turbines.map(turbine => turbine.target_kw) }
 
 pub spec fn Plan.has_no_blank_name(self) -> Bool {
-  (every cable in @cables { not cable.name.is_blank() }) and every farm in @farms {
+  (every cable in @cables { not shows_nothing(cable.name) }) and every farm in @farms {
     are_named(farm.name, farm.bottleneck)
       and every turbine in farm.turbines { are_named(turbine.name, turbine.bottleneck) }
   }
 }
 
 spec fn are_named(name: Text, bottleneck: Text?) -> Bool {
-  not name.is_blank() and if bottleneck is some(cable) { not cable.is_blank() }
+  not shows_nothing(name) and if bottleneck is some(cable) { not shows_nothing(cable) }
 }
 
 // Reads a scenario from JSON, as the command does. It's `plan` that checks the names and the farms'

@@ -1,6 +1,7 @@
 // What the planner supplies, and the check that it makes sense.
 import json { Json }
 import time
+import ./names { shows_nothing }
 import ./turbines { Kilowatts, Turbine, full_output, max_kw }
 
 pub type NinePlaces = Decimal(9)
@@ -54,17 +55,19 @@ pub Problem is Shown {
 }
 
 pub spec fn Scenario.is_valid(self) -> Bool {
-  (every cable, _ in @cable_limits_kw { not cable.is_blank() })
+  (every cable, _ in @cable_limits_kw { not shows_nothing(cable) })
     and are_distinct(@farms.map(farm => farm.name))
-    and every farm in @farms { not farm.name.is_blank() and @admits(farm) }
+    and every farm in @farms { not shows_nothing(farm.name) and @admits(farm) }
 }
 
 pub spec fn Scenario.admits(self, farm: Farm) -> Bool {
   are_distinct(farm.turbines.map(turbine => turbine.name))
-    and (every turbine in farm.turbines { not turbine.name.is_blank() })
+    and (every turbine in farm.turbines { not shows_nothing(turbine.name) })
     and (every turbine in farm.turbines { not turbine.keep_running or turbine.minimum_kw > 0 })
     and full_output(farm.turbines) <= max_kw
-    and every cable, _ in farm.fractions { not cable.is_blank() and @cable_limits_kw.has(cable) }
+    and every cable, _ in farm.fractions {
+      not shows_nothing(cable) and @cable_limits_kw.has(cable)
+    }
 }
 
 spec fn are_distinct(names: [Text]) -> Bool {
