@@ -71,8 +71,8 @@ None.
   farm's turbines have one name, or if a farm crosses a cable that has no limit. Names are compared
   exactly, so `A` and `a` are different cables.
 - A fraction may be in quotes, as in `"0.5"`, and is then read just as it is without them.
-- White space in a name is any of Unicode's, such as a no-break space. The zero-width U+200B to
-  U+200D, U+2060 and U+FEFF count too, since a name of only those looks just as blank.
+- White space in a name is any of Unicode's, such as a no-break space. The default ignorable
+  characters are Unicode 17's, with the code points that it reserves for more.
 - A fraction that a period changes keeps its place among the farm's, and one that the farm gains goes
   last. That order settles a tie between bottlenecks.
 - A period's changes are made together, so only their result has to keep a farm within a terawatt.

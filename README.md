@@ -66,8 +66,9 @@ that, but leaves the farm out of North's load, so what it really puts on the cab
 Power is in whole kilowatts, up to 1,000,000,000 for a cable or a farm, which keeps the arithmetic
 exact.
 
-A cable, a farm or a turbine can't have a blank name: one that's empty or only white space. Other
-names are kept and compared exactly, so `" North"` isn't `"North"`.
+A cable, a farm or a turbine can't have a blank name: one that's empty, or in which each character
+is white space or one that Unicode calls default ignorable, such as a direction mark or a soft
+hyphen. Other names are kept and compared exactly, so `" North"` isn't `"North"`.
 
 A refused limit or fraction is named, as in `the fraction of farm "Skua" on cable "North" must be 0
 to 1`. A farm with no usable name is given by its position, where `farms[0]` is the first.

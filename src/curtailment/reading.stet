@@ -6,6 +6,7 @@ import format
 import json { Json }
 import time
 import ./fractions { read_fraction }
+import ./names { is_blank_name }
 import ./outage { Minutes, Outage, Period }
 import ./scenario { Farm, Fraction, Scenario }
 import ./turbines { Kilowatts, Turbine }
@@ -127,5 +128,5 @@ fn first_refused<T: Json + Owned>(object: json.Node) -> (Text, Text)? {
 
 fn usable_name(farm: json.Node) -> Text? {
   name = try farm.at("name").as_text()
-  if name.is_blank() { none } else { name }
+  if is_blank_name(name) { none } else { name }
 }

@@ -1,7 +1,7 @@
 // What the planner supplies, and the check that it makes sense.
 import json { Json }
 import time
-import ./names { shows_nothing }
+import ./names { is_blank_name, shows_nothing }
 import ./turbines { Kilowatts, Turbine, full_output, max_kw }
 
 pub type NinePlaces = Decimal(9)
@@ -79,8 +79,8 @@ spec fn are_distinct(names: [Text]) -> Bool {
 pub fn Scenario.check(self) fails Problem {
   claim succeeds == @is_valid()
 
-  if @cable_limits_kw.any((cable, _) => cable.is_blank()) { fail :blank_cable }
-  if @farms.find_where(farm => farm.name.is_blank()) is some(at) { fail :blank_farm(at) }
+  if @cable_limits_kw.any((cable, _) => is_blank_name(cable)) { fail :blank_cable }
+  if @farms.find_where(farm => is_blank_name(farm.name)) is some(at) { fail :blank_farm(at) }
   if first_repeat(@farms.map(farm => farm.name)) is some(name) { fail :repeated_farm(name) }
   for farm in @farms { @check_farm(farm) }
 }
@@ -88,7 +88,7 @@ pub fn Scenario.check(self) fails Problem {
 fn Scenario.check_farm(self, farm: Farm) fails Problem {
   claim succeeds == @admits(farm)
 
-  if farm.turbines.any(turbine => turbine.name.is_blank()) { fail :blank_turbine(farm.name) }
+  if farm.turbines.any(turbine => is_blank_name(turbine.name)) { fail :blank_turbine(farm.name) }
   if first_repeat(farm.turbines.map(turbine => turbine.name)) is some(name) {
     fail :repeated_turbine(farm.name, name)
   }
@@ -102,7 +102,7 @@ fn Scenario.check_farm(self, farm: Farm) fails Problem {
 
   if farm.full_kw() > max_kw { fail :farm_too_large(farm.name) }
   for cable, _ in farm.fractions {
-    if cable.is_blank() { fail :crosses_blank_cable(farm.name) }
+    if is_blank_name(cable) { fail :crosses_blank_cable(farm.name) }
 
     // To skip a misspelled cable would leave the real one unprotected.
     if not @cable_limits_kw.has(cable) { fail :unknown_cable(farm.name, cable) }
