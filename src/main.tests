@@ -62,7 +62,7 @@ test "a field can't be unknown, or left out" with scenarios {
     expect_refusal(
       "400",
       `400, "notes": ""`,
-      `"farms[0].turbines[0]": line 1: the name at column 181 isn't allowed here`,
+      `"farms[0].turbines[0]": line 1: the field "notes" at column 181 isn't allowed here`,
     )
     expect_refusal(`"cable_limits_kw": {"A": 300},`, "", `"cable_limits_kw": is needed`)
     expect_refusal(`"connected": "2020-05-01",`, "", `"farms[0].connected": is needed`)
@@ -163,7 +163,7 @@ test "the library reads a scenario as the command does" with scenarios {
   with_tool(() => {
     expect plan_of(skua()).farms[0].allowance_kw == 2000
     expect refusal_of(skua().replace(`"farms"`, `"notes": "", "farms"`))
-      == "line 1: the name at column 53 isn't allowed here"
+      == `line 1: the field "notes" at column 53 isn't allowed here`
   })
 }
 
@@ -397,7 +397,7 @@ test "a period needs its minutes, and can't have an unknown or repeated field" w
       (`{"minutes": 1, "fractions": null}`, `"periods[1].fractions": is null`),
       (
         `{"minutes": 1, "notes": ""}`,
-        `"periods[1]": line 1: the name at column 377 isn't allowed here`,
+        `"periods[1]": line 1: the field "notes" at column 377 isn't allowed here`,
       ),
     ] {
       expect outage_refusal_of(outage_with(`{"minutes": 1}, ` + period)) == message
@@ -504,5 +504,45 @@ test "a period can't change a mark" with scenarios {
     expect outage_refusal_of(for_an_hour(with_mark("true"), period)) is some(message)
       and message.starts_with(`"periods[0]": `)
       and message.ends_with("isn't allowed here")
+  })
+}
+
+test "a refusal names the first field of an outage that's given as a scenario, or the reverse"
+    with scenarios {
+  with_tool(() => {
+    expect refusal_of(
+      `{"start": "2027-03-01T06:00:00Z", "periods": [{"minutes": 60}], "scenario": ` + skua() + "}"
+    ) == `line 1: the field "start" at column 2 isn't allowed here`
+    expect outage_refusal_of(skua())
+      == `line 1: the field "cable_limits_kw" at column 2 isn't allowed here`
+  })
+}
+
+test "a refusal names an unknown field, and says where it is" with scenarios {
+  with_tool(() => {
+    expect refusal_of(skua().replace(`"minimum_kw"`, "\n  \"min_kw\""))
+      == `"farms[0].turbines[0]": line 2: the field "min_kw" at column 3 isn't allowed here`
+    expect outage_refusal_of(outage_with(`{"minutes": 60}, {"minutes": 60, "note": ""}`))
+      == `"periods[1]": line 1: the field "note" at column 379 isn't allowed here`
+  })
+}
+
+test "a near miss is named, with the field that was meant" with scenarios {
+  (written, named) = each(
+    ("keep_runing", "keep_runing"),
+    (`keep_r\u00fcnning`, `the field "keep_rünning" at column 283`),
+  )
+  with_tool(() => {
+    expect refusal_of(with_mark("true").replace("keep_running", written))
+      == "\"farms[0].turbines[2]\": line 1: {named} isn't allowed here. Did you mean keep_running?"
+  })
+}
+
+test "a refusal says where half of a surrogate pair is" with scenarios {
+  source = skua().replace("S1", `\ud800`)
+  message = `farms[0].turbines[0].name": has half of a surrogate pair`
+  with_tool(() => {
+    expect refusal_of(source) == "\"{message}"
+    expect outage_refusal_of(for_an_hour(source)) == "\"scenario.{message}"
   })
 }
