@@ -1,4 +1,4 @@
-import ./samples { SmallScenario }
+import ./samples { SmallScenario, north, outage_of, skua }
 import ./scenario { Fraction, NinePlaces }
 
 fn fraction_from(written: Str) -> Fraction? {
@@ -180,4 +180,35 @@ test "an outage's scenario is refused in the same words as one alone" (fault: Fa
   ] {
     expect outage_refusal_of(`{"scenario": ` + given + "}") == refusal_of(given)
   }
+}
+
+test "an unknown field is named whole, whatever its name and wherever it is" (drawn: Text) {
+  scenario = json.encode(skua())
+  outage = json.encode(outage_of(skua(), [north(500)]))
+  for name in ["", "unknown {drawn}", drawn + `é."]: \`.repeat(50)] {
+    field = "{json.quote(name)}\n : {json.quote(drawn)}, "
+    for (beside, place) in [
+      (`"farms"`, "line 1"),
+      (`"connected"`, `"farms[0]"`),
+      (`"name":"S2"`, `"farms[0].turbines[1]"`),
+    ] {
+      expect_field(refusal_of(scenario.replace(beside, field + beside)), place, name)
+    }
+
+    for (beside, place) in [
+      (`"scenario"`, "line 1"),
+      (`"farms"`, `"scenario"`),
+      (`"connected"`, `"scenario.farms[0]"`),
+      (`"name":"S2"`, `"scenario.farms[0].turbines[1]"`),
+      (`"minutes"`, `"periods[0]"`),
+    ] {
+      expect_field(outage_refusal_of(outage.replace(beside, field + beside)), place, name)
+    }
+  }
+}
+
+fn expect_field(refusal: Text?, place: Str, name: Str) {
+  expect refusal is some(message)
+    and message.starts_with("{place}: ")
+    and message.contains(" the field \"{name}\" at column ")
 }
