@@ -71,7 +71,9 @@ is white space or one that Unicode calls default ignorable, such as a direction 
 hyphen. Other names are kept and compared exactly, so `" North"` isn't `"North"`.
 
 A refused limit or fraction is named, as in `the fraction of farm "Skua" on cable "North" must be 0
-to 1`. A farm with no usable name is given by its position, where `farms[0]` is the first.
+to 1`. A farm with no usable name is given by its position, where `farms[0]` is the first. An
+unknown field is named with its place, as in `"farms[0].turbines[0]": line 9: the field "min_kw" at
+column 3 isn't allowed here`, and a near miss gets a "Did you mean".
 
 ## Keeping a turbine running
 

@@ -6,6 +6,7 @@ import format
 import json { Json }
 import time
 import ./fractions { read_fraction }
+import ./json_text { name_before }
 import ./names { is_blank_name }
 import ./outage { Minutes, Outage, Period }
 import ./scenario { Farm, Fraction, Scenario }
@@ -37,6 +38,7 @@ FractionInput is Json {
 pub type ReadError =
   | bad_limit(cable: Text, reason: Text)
   | bad_fraction(position: Int, name: Text?, cable: Text, reason: Text)
+  | unknown_field(name: Text, error: json.Error)
   | malformed(json.Error)
 
 pub ReadError is Shown {
@@ -47,14 +49,21 @@ pub ReadError is Shown {
         farm = if name is some(given) { "farm \"{given}\"" } else { "farms[{position}]" }
         "the fraction of {farm} on cable \"{cable}\" {reason}"
       }
-      :malformed(error) => "{error}"
+      :unknown_field(name, error) => with_field_name(error, name)
+      :malformed(error) => error.public_message()
     }
   }
+}
+
+// std's message has the field's place and any "Did you mean", but only a near miss's name.
+fn with_field_name(error: json.Error, name: Str) -> Text {
+  "{error}".replace("the name at column", "the field \"{name}\" at column")
 }
 
 pub fn read_scenario(source: [u8]) -> Scenario fails ReadError {
   // A strict read keeps a misspelled field or a repeated cable from going unnoticed.
   given = json.decode_strict<ScenarioInput>(source) catch e {
+    if unknown_field(source, e) is some(name) { fail :unknown_field(name, e) }
     fail cable_at_fault(source, e.path) else :malformed(e)
   }
 
@@ -75,6 +84,12 @@ fn FarmInput.into_farm(take self) -> Farm {
 
 fn as_rounded(given: Map<Text, FractionInput>) -> Map<Text, Fraction> {
   Map.of_pairs(given.map((cable, fraction) => (cable, fraction.rounded)))
+}
+
+// Returns the name, if the error is about an unknown field. Only its wording tells that apart.
+fn unknown_field(source: [u8], error: json.Error) -> Text? {
+  if not "{error.reason}".contains("isn't allowed here") { return none }
+  name_before(source, try error.offset)
 }
 
 // Returns none unless `path` is that of a limit or a fraction. The path can't supply the names: it

@@ -19,6 +19,7 @@ data PeriodInput {
 pub type OutageReadError =
   | bad_scenario(ReadError)
   | bad_period(position: Int, change: BadChange)  // The first period's position is 0.
+  | unknown_field(name: Text, error: json.Error)
   | malformed(json.Error)
 
 pub type BadChange =
@@ -32,7 +33,8 @@ pub OutageReadError is Shown {
     match self {
       :bad_scenario(error) => "{error}"
       :bad_period(position, change) => "periods[{position}]: {change}"
-      :malformed(error) => "{error}"
+      :unknown_field(name, error) => with_field_name(error, name)
+      :malformed(error) => error.public_message()
     }
   }
 }
@@ -52,6 +54,7 @@ pub BadChange is Shown {
 
 pub fn read_outage(source: [u8]) -> Outage fails OutageReadError {
   OutageInput { scenario, start, periods } = json.decode_strict<OutageInput>(source) catch e {
+    if unknown_field(source, e) is some(name) { fail :unknown_field(name, e) }
     fail named_fault(source, e.path) else :malformed(e)
   }
 
