@@ -23,6 +23,10 @@ import ./rules { is_held_back, load, load_per_kw, units_per_kw }
 import ./scenario as input
 import ./turbines { any_cut_shows, can_follow, full_output, max_kw }
 
+// These two refuse a text of 1 GiB, and a refusal needs its names at any size of file.
+claim never uses json.parse except [json.decode_strict]
+claim never uses json.parse_with except [json.decode_strict]
+
 pub type NinePlaces = input.NinePlaces
 
 pub type Scenario = input.Scenario
