@@ -70,10 +70,10 @@ A cable, a farm or a turbine can't have a blank name: one that's empty, or in wh
 is white space or one that Unicode calls default ignorable, such as a direction mark or a soft
 hyphen. Other names are kept and compared exactly, so `" North"` isn't `"North"`.
 
-A refused limit or fraction is named, as in `the fraction of farm "Skua" on cable "North" must be 0
-to 1`. A farm with no usable name is given by its position, where `farms[0]` is the first. An
-unknown field is named with its place, as in `"farms[0].turbines[0]": line 9: the field "min_kw" at
-column 3 isn't allowed here`, and a near miss gets a "Did you mean".
+A refused limit or fraction is named, at any size of file, as in `the fraction of farm "Skua" on
+cable "North" must be 0 to 1`. A farm with no usable name is given by its position, where `farms[0]`
+is the first. An unknown field is named with its place, as in `"farms[0].turbines[0]": line 9: the
+field "min_kw" at column 3 isn't allowed here`, and a near miss gets a "Did you mean".
 
 ## Keeping a turbine running
 

@@ -6,7 +6,7 @@ import format
 import json { Json }
 import time
 import ./fractions { read_fraction }
-import ./json_text { name_before }
+import ./json_text { items_of, members_of, name_before, text_of, top_value }
 import ./names { is_blank_name }
 import ./outage { Minutes, Outage, Period }
 import ./scenario { Farm, Fraction, Scenario }
@@ -97,8 +97,7 @@ fn unknown_field(source: [u8], error: json.Error) -> Text? {
 // `field` of the source, the path starts inside that.
 fn cable_at_fault(source: [u8], path: Str, field: Str? = none) -> ReadError? {
   if path.starts_with("cable_limits_kw.") {
-    doc = try parse_leniently(source)
-    limits = try first_member(try scenario_node(doc, field), "cable_limits_kw")
+    limits = try first_member(try scenario_in(source, field), "cable_limits_kw")
     (cable, reason) = try first_refused<Kilowatts>(limits)
     return :bad_limit(cable, reason)
   }
@@ -106,24 +105,19 @@ fn cable_at_fault(source: [u8], path: Str, field: Str? = none) -> ReadError? {
   (farm_path, rest) = path.cut_text("].fractions.")
   if rest is none { return none }
   position = try (try farm_path.strip_prefix("farms[")).to_int()
-  doc = try parse_leniently(source)
-  farm = (try first_member(try scenario_node(doc, field), "farms")).item(position)
+  farms = try items_of(try first_member(try scenario_in(source, field), "farms"))
+  farm = try farms.get(position)
   (cable, reason) = try first_refused<FractionInput>(try first_member(farm, "fractions"))
   :bad_fraction(position, usable_name(farm), cable, reason)
 }
 
-fn scenario_node(doc: json.Doc, field: Str?) -> json.Node? {
-  if field is some(name) { first_member(doc.root(), name) } else { doc.root() }
+fn scenario_in(source: [u8], field: Str?) -> [u8]? {
+  if field is some(name) { first_member(top_value(source), name) } else { top_value(source) }
 }
 
-fn parse_leniently(source: [u8]) -> json.Doc? {
-  options = json.Options { allow_duplicates: true, keep_deeper_raw: true }
-  json.parse_with(source, options) catch _ { return none }
-}
-
-// If a name is repeated, the strict read saw the first, and `Node.at` would find the last.
-fn first_member(object: json.Node, name: Str) -> json.Node? {
-  for member in try object.as_object() {
+// If a name is repeated, the strict read saw the first.
+fn first_member(object: [u8], name: Str) -> [u8]? {
+  for member in try members_of(object) {
     if member.name == name { return member.value }
   }
 
@@ -131,17 +125,18 @@ fn first_member(object: json.Node, name: Str) -> json.Node? {
 }
 
 // Finds the first name that's repeated or whose value isn't a T, and returns it with the reason.
-fn first_refused<T: Json + Owned>(object: json.Node) -> (Text, Text)? {
+fn first_refused<T: Json + Owned>(object: [u8]) -> (Text, Text)? {
   var seen = Set<Text>()
-  for member in try object.as_object() {
+  for member in try members_of(object) {
     if not seen.add(member.name) { return (member.name, "appears twice") }
-    _ = member.value.decode_strict<T>() catch e { return (member.name, "{e.reason}") }
+    _ = json.decode_strict<T>(member.value) catch e { return (member.name, "{e.reason}") }
   }
 
   none
 }
 
-fn usable_name(farm: json.Node) -> Text? {
-  name = try farm.at("name").as_text()
+fn usable_name(farm: [u8]) -> Text? {
+  named = (try members_of(farm)).filter(member => member.name == "name")
+  name = try text_of((try named.last()).value)
   if is_blank_name(name) { none } else { name }
 }

@@ -69,7 +69,7 @@ fn PeriodInput.into_period(take self) -> Period {
   Period { minutes, cable_limits_kw, fractions, available_kw }
 }
 
-// Returns none unless `path` goes through a name, which a json.Error's message would hide.
+// Returns none unless `path` goes through a name, which a json.Error may not give whole.
 fn named_fault(source: [u8], path: Str) -> OutageReadError? {
   if path.strip_prefix("scenario.") is some(inside) {
     return :bad_scenario(try cable_at_fault(source, inside, "scenario"))
@@ -78,21 +78,21 @@ fn named_fault(source: [u8], path: Str) -> OutageReadError? {
   (number, some(inside)) = (try path.strip_prefix("periods[")).cut_text("].") else return none
   (field, some(_)) = inside.cut('.') else return none
   position = try number.to_int()
-  doc = try parse_leniently(source)
-  period = (try first_member(doc.root(), "periods")).item(position)
+  periods = try items_of(try first_member(top_value(source), "periods"))
+  period = try periods.get(position)
   :bad_period(position, try change_at_fault(field, try first_member(period, field)))
 }
 
-fn change_at_fault(field: Str, changes: json.Node) -> BadChange? {
+fn change_at_fault(field: Str, changes: [u8]) -> BadChange? {
   if field == "cable_limits_kw" {
     (cable, reason) = try first_refused<Kilowatts>(changes)
     return :limit(cable, reason)
   }
 
   var seen = Set<Text>()
-  for farm in try changes.as_object() {
+  for farm in try members_of(changes) {
     if not seen.add(farm.name) { return :whole_farm(field, farm.name, "appears twice") }
-    if farm.value.as_object() is none { return :whole_farm(field, farm.name, "must be an object") }
+    if members_of(farm.value) is none { return :whole_farm(field, farm.name, "must be an object") }
     if field == "fractions" {
       (cable, reason) = first_refused<FractionInput>(farm.value) else continue
       return :fraction(farm.name, cable, reason)
