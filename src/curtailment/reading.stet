@@ -55,9 +55,17 @@ pub ReadError is Shown {
   }
 }
 
-// std's message has the field's place and any "Did you mean", but only a near miss's name.
+const not_allowed = " isn't allowed here"
+
+// std's message has the field's place and any "Did you mean". But its subject is "the name at
+// column 9", or for a near miss the name, less anything up to a quote in it.
 fn with_field_name(error: json.Error, name: Str) -> Text {
-  "{error}".replace("the name at column", "the field \"{name}\" at column")
+  (message, reason) = ("{error}", "{error.reason}")
+  (before, _) = reason.cut_text(not_allowed)
+  (line, some(subject)) = before.cut_text(": ") else return message
+  if subject == name { return message }
+  column = subject.strip_prefix("the name") else ""
+  message.replace(before, "{line}: the field \"{name}\"{column}")
 }
 
 pub fn read_scenario(source: [u8]) -> Scenario fails ReadError {
@@ -88,7 +96,7 @@ fn as_rounded(given: Map<Text, FractionInput>) -> Map<Text, Fraction> {
 
 // Returns the name, if the error is about an unknown field. Only its wording tells that apart.
 fn unknown_field(source: [u8], error: json.Error) -> Text? {
-  if not "{error.reason}".contains("isn't allowed here") { return none }
+  if not "{error.reason}".contains(not_allowed) { return none }
   name_before(source, try error.offset)
 }
 

@@ -210,5 +210,16 @@ test "an unknown field is named whole, whatever its name and wherever it is" (dr
 fn expect_field(refusal: Text?, place: Str, name: Str) {
   expect refusal is some(message)
     and message.starts_with("{place}: ")
-    and message.contains(" the field \"{name}\" at column ")
+    and (message.contains(" the field \"{name}\" at column ")
+      or message.contains(" the field \"{name}\" isn't allowed here. Did you mean "))
+}
+
+test "a near miss is named whole, even with a quote or a colon in it" {
+  (name, named) = each(
+    (`unknown "name`, `the field "unknown "name"`),
+    ("na me", `the field "na me"`),
+    ("name:", "name:"),
+  )
+  expect refusal_of(json.encode(skua()).replace(`"connected"`, json.quote(name)))
+    == "\"farms[0]\": line 1: {named} isn't allowed here. Did you mean name?"
 }
