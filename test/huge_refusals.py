@@ -45,3 +45,7 @@ check(outage(available_kw={"Skua": {"S1": -1}}), f"periods[0]: {bad_wind}")
 check(outage(cable_limits_kw={"North": -5}), f"periods[0]: {bad_limit}")
 check(outage(fractions={"Skua": {"North": 1.2}}), f"periods[0]: {bad_fraction}")
 check(scenario(limit_kw=-5), bad_limit)
+
+for options in [], ["--outage"]:
+    cut_short = refusal_of("{", GIB, "", options)
+    assert cut_short == "curtail: must be JSON in UTF-8, but is damaged or cut short\n", cut_short
