@@ -70,6 +70,7 @@ None.
 - A scenario is refused whole if a field is missing, unknown or repeated, if two farms or two of a
   farm's turbines have one name, or if a farm crosses a cable that has no limit. Names are compared
   exactly, so `A` and `a` are different cables.
+- A file of 1 GiB or more that isn't valid JSON is refused without the place of its syntax error.
 - A fraction may be in quotes, as in `"0.5"`, and is then read just as it is without them.
 - White space in a name is any of Unicode's, such as a no-break space. The default ignorable
   characters are Unicode 17's, with the code points that it reserves for more.

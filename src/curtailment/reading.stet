@@ -50,9 +50,15 @@ pub ReadError is Shown {
         "the fraction of {farm} on cable \"{cable}\" {reason}"
       }
       :unknown_field(name, error) => with_field_name(error, name)
-      :malformed(error) => error.public_message()
+      :malformed(error) => malformed_message(error)
     }
   }
+}
+
+fn malformed_message(error: json.Error) -> Text {
+  // std reads valid JSON of any size. It's only its search for a syntax error that has a limit.
+  if error.cause is :too_large { return "must be JSON in UTF-8, but is damaged or cut short" }
+  error.public_message()
 }
 
 const not_allowed = " isn't allowed here"

@@ -34,7 +34,7 @@ pub OutageReadError is Shown {
       :bad_scenario(error) => "{error}"
       :bad_period(position, change) => "periods[{position}]: {change}"
       :unknown_field(name, error) => with_field_name(error, name)
-      :malformed(error) => error.public_message()
+      :malformed(error) => malformed_message(error)
     }
   }
 }
