@@ -166,6 +166,7 @@ fn plan_periods(outage: Outage) -> (List<PeriodPlan>, List<List<History>>) {
       outage.scenario.cable_limits_kw.has(cable)
     }
 
+    // The histories are what the periods so far show.
     invariant every own in histories { are_within(own, elapsed) }
     invariant count_the_minutes_of(histories, periods)
     invariant if at > 0 { end_with(histories, periods[at - 1].plan) }

@@ -78,7 +78,6 @@ proof fn full_output_needs_all(turbines: [Turbine], ranges: [Range], first_idle:
       not can_give(turbines[at + 1..], rest, full_output(turbines) - least(ranges[..at]))
     }
   } by {
-    prove most(ranges[..at]) == full_output(turbines[..at])
     gives_up_to_full(
       turbines[at + 1..],
       full_output(turbines) - most(ranges[..at]),
