@@ -251,7 +251,8 @@ number.
 a cable with no limit, a farm over a terawatt or a marked turbine whose minimum is 0, and it always
 refuses those. For every plan that it returns:
 
-- No farm, turbine, cable or bottleneck has a blank name.
+- No farm, turbine, cable or bottleneck has a blank name, going by Stet's list of Unicode's default
+  ignorable characters.
 - No cable carries more than its limit, and its reported load is its true load, rounded up.
 - Each turbine is stopped, or between its minimum and its available output.
 - A farm's turbine targets add up to its allowance.
