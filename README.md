@@ -9,7 +9,7 @@ whole outage with an account of the lost energy. NOTES.md has the finer rules.
 ## The command
 
     stet release -o out/curtail
-    out/curtail examples/outage.json
+    out/curtail examples/scenario.json
 
 ```text
 Farm    Full kW  Allowance kW  Bottleneck
@@ -182,7 +182,7 @@ import json
 import wind/curtailment
 
 fn main() -> u8 {
-  source = io.read("outage.json")
+  source = io.read("scenario.json")
   plan = curtailment.plan(curtailment.read_scenario(source)) catch e {
     Console.print("refused: {e}")
     return 1
@@ -193,7 +193,7 @@ fn main() -> u8 {
 }
 ```
 
-That program's package.stet needs `may read outage.json`.
+That program's package.stet needs `may read scenario.json`.
 
 `json.encode` writes a scenario too, but don't read one with `json.decode` or `json.decode_strict`,
 which refuse a long fraction. Or build a scenario in code, with fractions of up to nine places:
@@ -228,7 +228,7 @@ import wind/curtailment { Outage, Period }
 
 fn main() {
   outage = Outage {
-    scenario: curtailment.read_scenario(io.read("outage.json")),
+    scenario: curtailment.read_scenario(io.read("scenario.json")),
     start: time.Timestamp.parse("2027-03-01T06:00:00Z"),
     periods: [
       Period { minutes: 90 },

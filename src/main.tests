@@ -22,7 +22,7 @@ test "prints the plan as JSON, for a file or for standard input" with scenarios 
 
 test "the JSON spells each status as README.md does" with scenarios {
   with_tool(() => {
-    printed = json.parse(run_command("--json", input: outage).stdout)
+    printed = json.parse(run_command("--json", input: scenario_example).stdout)
     var statuses = List<Text>()
     for farm in printed.at("farms").items() {
       for turbine in farm.at("turbines").items() { statuses.push(turbine.at("status").text()) }
@@ -95,7 +95,7 @@ test "a missing file or a wrong option exits with 2" with scenarios {
   })
 }
 
-const outage: [u8] = embed "../examples/outage.json"
+const scenario_example: [u8] = embed "../examples/scenario.json"
 
 // Gannet leaves 17,000 kW on the north cable, which is half of what Puffin and Skua would put on
 // it.
@@ -122,7 +122,7 @@ test "prints the example's plan as tables" with scenarios {
     South export    40,000   20,000
     """
   with_tool(() => {
-    expect run_command("", input: outage) == CommandResult { stdout: expected + "\n" }
+    expect run_command("", input: scenario_example) == CommandResult { stdout: expected + "\n" }
   })
 }
 
