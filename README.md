@@ -103,7 +103,7 @@ Periods follow one another from `start`, which has Z or an offset. Only `minutes
 period. The other fields change just the values that they name, until they're changed again, and a
 farm may gain a fraction on any of the scenario's cables. A period can't change a mark.
 
-    out/curtail --outage examples/periods.json
+    out/curtail --outage examples/outage.json
 
 ```text
 Start                 Farm    Full kW  Allowance kW  Bottleneck

@@ -278,7 +278,7 @@ test "any other name keeps its white space" with scenarios {
   })
 }
 
-const periods_example: [u8] = embed "../examples/periods.json"
+const outage_example: [u8] = embed "../examples/outage.json"
 
 test "prints an outage's periods and its account as tables" with scenarios {
   expected = """
@@ -308,7 +308,7 @@ test "prints an outage's periods and its account as tables" with scenarios {
     South     1,000                  60
     """
   with_tool(() => {
-    expect run_command("--outage", input: periods_example)
+    expect run_command("--outage", input: outage_example)
       == CommandResult { stdout: expected + "\n" }
   })
 }
