@@ -418,8 +418,7 @@ test "an outage needs a period, and a start with Z or an offset" with scenarios 
 
 // Skua behind 1,000 kW. The parameters are S3's, as they're written in the JSON.
 fn with_mark(mark: Str, minimum: Str = "400") -> Text {
-  json.encode(samples.marked_skua(1000, []))
-    .replace("400}]", minimum + `, "keep_running": ` + mark + "}]")
+  json.encode(samples.skua(1000)).replace("400}]", minimum + `, "keep_running": ` + mark + "}]")
 }
 
 fn for_an_hour(scenario: Str, period: Str = `{"minutes": 60}`) -> Text {
@@ -438,7 +437,7 @@ test "a name of only invisible characters is refused as an empty one is" with sc
       " \u{200e} ",
     ] {
       for renamed in ["North", "Skua", "S1"] {
-        source = json.encode(samples.marked_skua(500, []))
+        source = json.encode(samples.skua(500))
         message = refusal_of(source.replace(renamed, "")) else panic("an empty name is refused")
         expect refusal_of(source.replace(renamed, name)) == message
         expect outage_refusal_of(for_an_hour(source.replace(renamed, name))) == message
@@ -448,7 +447,7 @@ test "a name of only invisible characters is refused as an empty one is" with sc
 }
 
 test "any other name keeps its invisible characters" with scenarios {
-  source = json.encode(samples.marked_skua(500, [])).replace("North", "North\u{200e}")
+  source = json.encode(samples.skua(500)).replace("North", "North\u{200e}")
   with_tool(() => {
     farm = plan_of(source).farms[0]
     expect farm.allowance_kw == 500 and farm.bottleneck == "North\u{200e}"
@@ -456,9 +455,9 @@ test "any other name keeps its invisible characters" with scenarios {
 }
 
 test "a mark is read, and is written only where it's set" {
-  expect curtailment.read_scenario(with_mark("true")) == samples.marked_skua(1000)
-  expect curtailment.read_scenario(with_mark("false")) == samples.marked_skua(1000, [])
-  expect json.encode(samples.marked_skua(1000).farms[0].turbines[1..])
+  expect curtailment.read_scenario(with_mark("true")) == samples.skua(1000, marked: ["S3"])
+  expect curtailment.read_scenario(with_mark("false")) == samples.skua(1000)
+  expect json.encode(samples.skua(1000, marked: ["S3"]).farms[0].turbines[1..])
     == `[{"name":"S2","available_kw":1000,"minimum_kw":400},`
       + `{"name":"S3","available_kw":1000,"minimum_kw":400,"keep_running":true}]`
 }
@@ -466,7 +465,7 @@ test "a mark is read, and is written only where it's set" {
 test "a marked turbine keeps running, whether its scenario is read or built" with scenarios {
   with_tool(() => {
     marked = plan_of(with_mark("true"))
-    expect marked == curtailment.plan(samples.marked_skua(1000))
+    expect marked == curtailment.plan(samples.skua(1000, marked: ["S3"]))
     expect marked.farms[0].turbines.map(turbine => turbine.target_kw) == [500, 0, 500]
     expect plan_of(with_mark("false")).farms[0].turbines.map(turbine => turbine.target_kw)
       == [500, 500, 0]

@@ -1,4 +1,4 @@
-import ./samples { SmallScenario, farm, grid, marked_skua }
+import ./samples { SmallScenario, farm, grid, skua }
 
 test "a plan has each turbine's target and status, and the cable behind each cut" {
   west = Farm {
@@ -85,24 +85,24 @@ fn first_targets(scenario: Scenario) -> List<Int> {
 }
 
 test "other turbines stop in a marked one's place, and those that run share in listed order" {
-  expect plan(marked_skua(1000)).farms[0].turbines == [
+  expect plan(skua(1000, marked: ["S3"])).farms[0].turbines == [
     TurbinePlan { name: "S1", target_kw: 500, status: :reduced, bottleneck: "North" },
     TurbinePlan { name: "S2", target_kw: 0, status: :stopped, bottleneck: "North" },
     TurbinePlan { name: "S3", target_kw: 500, status: :reduced, bottleneck: "North" },
   ]
 
-  expect first_targets(marked_skua(500)) == [0, 0, 500]
-  expect first_targets(marked_skua(1001, [1, 2])) == [0, 500, 501]
-  expect first_targets(marked_skua(1501)) == [500, 500, 501]
+  expect first_targets(skua(500, marked: ["S3"])) == [0, 0, 500]
+  expect first_targets(skua(1001, marked: ["S2", "S3"])) == [0, 500, 501]
+  expect first_targets(skua(1501, marked: ["S3"])) == [500, 500, 501]
 
-  var larger = marked_skua(1000)
+  var larger = skua(1000, marked: ["S3"])
   larger.farms[0].turbines[2].available_kw = 2000
   larger.farms[0].turbines[2].minimum_kw = 700
   expect first_targets(larger) == [0, 0, 1000]
 }
 
 test "low wind stops a marked turbine" {
-  var calm = marked_skua(1000)
+  var calm = skua(1000, marked: ["S3"])
   calm.farms[0].turbines[2].available_kw = 300
   expect first_targets(calm) == [500, 500, 0]
   expect plan(calm).farms[0].turbines[2]
@@ -110,13 +110,13 @@ test "low wind stops a marked turbine" {
 }
 
 test "a mark can't overload a cable, and the listed order decides among marked turbines" {
-  expect first_targets(marked_skua(399)) == [0, 0, 0]
-  expect first_targets(marked_skua(799, [1, 2])) == [0, 799, 0]
+  expect first_targets(skua(399, marked: ["S3"])) == [0, 0, 0]
+  expect first_targets(skua(799, marked: ["S2", "S3"])) == [0, 799, 0]
 }
 
 test "a farm isn't cut further to keep a marked turbine running" {
   (limit_kw, expected) = each((700, [0, 700]), (900, [900, 0]), (1000, [400, 600]))
-  var scenario = marked_skua(limit_kw)
+  var scenario = skua(limit_kw)
   scenario.farms[0].turbines = [
     Turbine { name: "U", available_kw: 1000, minimum_kw: 400 },
     Turbine { name: "M", available_kw: 700, minimum_kw: 600, keep_running: true },
@@ -127,7 +127,7 @@ test "a farm isn't cut further to keep a marked turbine running" {
 
 test "a mark gives a farm no priority over an older one, or a peer" {
   (year, limit_kw, allowances) = each((2010, 3300, [0, 3000]), (2021, 600, [0, 600]))
-  var scenario = marked_skua(limit_kw)
+  var scenario = skua(limit_kw, marked: ["S3"])
   scenario.farms.push(farm("Tern", year, 3000, [("North", 1)]))
   expect plan(scenario).farms.map(planned => planned.allowance_kw) == allowances
 }

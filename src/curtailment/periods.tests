@@ -1,7 +1,7 @@
 // Whole outages, built and planned as a user of the library would.
 import json
 import ./curtailment { CableAccount, OutagePlan, Period, Turbine, TurbinePlan, plan_outage }
-import ./samples { SmallScenario, change, farm, grid, marked_skua, north, outage_of, skua }
+import ./samples { SmallScenario, change, farm, grid, north, outage_of, skua }
 
 // The first farm's targets in each period.
 fn targets_of(planned: OutagePlan) -> List<Text> {
@@ -76,7 +76,7 @@ test "a running turbine makes way if only an idle one can meet the allowance" {
 
 test "the other turbines take turns to stop in a marked one's place" {
   periods = [1000, 3000, 1000, 3000, 1000].map(kw => north(kw))
-  planned = plan_outage(outage_of(marked_skua(3000), periods))
+  planned = plan_outage(outage_of(skua(marked: ["S3"]), periods))
   full = "1000/1000/1000"
   expect targets_of(planned) == ["500/0/500", full, "0/500/500", full, "500/0/500"]
   expect stops_of(planned) == [(1, 60), (2, 120), (0, 0)]
@@ -86,7 +86,7 @@ test "the other turbines take turns to stop in a marked one's place" {
 test "a marked turbine that's idle waits just while the running ones can meet the allowance" {
   (limit_kw, expected) =
     each((799, "0/0/799"), (800, "400/400/0"), (2000, "1000/1000/0"), (2001, "667/667/667"))
-  planned = plan_outage(outage_of(marked_skua(3000), [
+  planned = plan_outage(outage_of(skua(marked: ["S3"]), [
     Period { ..north(3000), available_kw: change("Skua", "S3", 300) },
     Period { ..north(limit_kw), available_kw: change("Skua", "S3", 1000) },
   ]))
@@ -94,30 +94,31 @@ test "a marked turbine that's idle waits just while the running ones can meet th
 }
 
 test "after a whole farm has stopped, its marked turbine is the first to start" {
-  planned = plan_outage(outage_of(marked_skua(3000), [north(1000), north(399), north(900)]))
+  planned = plan_outage(outage_of(skua(marked: ["S3"]), [north(1000), north(399), north(900)]))
   expect targets_of(planned) == ["500/0/500", "0/0/0", "0/0/900"]
 }
 
 test "marked turbines don't take turns if they can't all run" {
   periods = [500, 3000, 500, 0, 500].map(kw => north(kw))
-  planned = plan_outage(outage_of(marked_skua(3000, [1, 2]), periods))
+  planned = plan_outage(outage_of(skua(marked: ["S2", "S3"]), periods))
   expect targets_of(planned) == ["0/500/0", "1000/1000/1000", "0/500/0", "0/0/0", "0/500/0"]
 }
 
 test "of two marked turbines, the one that's been stopped before stops again" {
-  planned = plan_outage(outage_of(marked_skua(3000, [0, 1]), [500, 3000, 500].map(kw => north(kw))))
+  planned =
+    plan_outage(outage_of(skua(marked: ["S1", "S2"]), [500, 3000, 500].map(kw => north(kw))))
   expect targets_of(planned) == ["500/0/0", "1000/1000/1000", "500/0/0"]
   expect stops_of(planned) == [(0, 0), (2, 120), (2, 120)]
   expect energy_of(planned) == [(4000, 5000)]
 }
 
 test "of two idle marked turbines, the one with fewer stopped minutes starts" {
-  planned = plan_outage(outage_of(marked_skua(3000, [0, 1]), [500, 0, 500].map(kw => north(kw))))
+  planned = plan_outage(outage_of(skua(marked: ["S1", "S2"]), [500, 0, 500].map(kw => north(kw))))
   expect targets_of(planned) == ["500/0/0", "0/0/0", "500/0/0"]
 }
 
 test "among marked turbines, fewer stopped minutes count for more than the listed order" {
-  var scenario = marked_skua(3000, [0, 1])
+  var scenario = skua(marked: ["S1", "S2"])
   scenario.farms[0].turbines[0].minimum_kw = 600
   planned = plan_outage(outage_of(scenario, [500, 3000, 700].map(kw => north(kw))))
   expect targets_of(planned) == ["0/500/0", "1000/1000/1000", "0/700/0"]
@@ -125,7 +126,7 @@ test "among marked turbines, fewer stopped minutes count for more than the liste
 }
 
 test "a marked turbine that's running comes before an idle one with fewer stopped minutes" {
-  planned = plan_outage(outage_of(marked_skua(3000, [0, 1]), [
+  planned = plan_outage(outage_of(skua(marked: ["S1", "S2"]), [
     north(500),
     Period { ..north(3000), available_kw: change("Skua", "S1", 300) },
     Period { ..north(500), available_kw: change("Skua", "S1", 1000) },
@@ -135,7 +136,7 @@ test "a marked turbine that's running comes before an idle one with fewer stoppe
 
 test "a marked turbine that's running isn't stopped for one that's idle" {
   // In the last period a turbine has to stop, so S3 would be free to start.
-  planned = plan_outage(outage_of(marked_skua(3000, [1, 2]), [
+  planned = plan_outage(outage_of(skua(marked: ["S2", "S3"]), [
     north(500),
     Period { ..north(2000), available_kw: change("Skua", "S3", 0) },
     Period { ..north(500), available_kw: change("Skua", "S3", 1000) },
@@ -149,9 +150,12 @@ type Room = Int where 0 <= it <= 3
 test "as many marked turbines run throughout as the tightest period has room for" (
   rooms: [Room; 5],
 ) {
-  marked: List<Int> = each([0, 1], [1, 2], [0, 1, 2])
-  planned = plan_outage(outage_of(marked_skua(3000, marked), rooms.map(room => north(room * 500))))
-  expect marked.count(at => stops_of(planned)[at] == (0, 0)) == min(marked.size, rooms.sorted()[0])
+  marked: List<Text> = each(["S1", "S2"], ["S2", "S3"], ["S1", "S2", "S3"])
+  planned = plan_outage(outage_of(skua(marked: marked), rooms.map(room => north(room * 500))))
+  never_stopped =
+    planned.farms[0].turbines.filter(turbine => turbine.stops == 0 and turbine.stopped_minutes == 0)
+  expect never_stopped.count(turbine => marked.has(turbine.name))
+    == min(marked.size, rooms.sorted()[0])
 }
 
 test "a loss goes to its own period's bottleneck" {

@@ -138,18 +138,13 @@ pub fn large_scenario(seed: u64, bulk: Bulk) -> Scenario {
   built
 }
 
-// Skua is behind North, and has three turbines that each run from 400 to 1,000 kW.
-pub fn skua() -> Scenario {
-  turbines = List.filled_by(3, at => Turbine { ..turbine(400, 1000), name: "S{at + 1}" })
-  grid([("North", 3000)], [Farm { ..farm("Skua", 2021, 0, [("North", 1)]), turbines }])
-}
-
-// Skua behind this limit, with the turbines at these positions marked.
-pub fn marked_skua(limit_kw: Kilowatts, positions: [Int] = [2]) -> Scenario {
-  var built = skua()
-  built.cable_limits_kw["North"] = limit_kw
-  for at in positions { built.farms[0].turbines[at].keep_running = true }
-  built
+// Skua has 1 on North, and three turbines that each run from 400 to 1,000 kW. `marked` has the
+// names of those that are to keep running, from S1, S2 and S3.
+pub fn skua(limit_kw: Kilowatts = 3000, marked: [Text] = []) -> Scenario {
+  names: List<Text> = ["S1", "S2", "S3"]
+  turbines =
+    names.map(name => Turbine { ..turbine(400, 1000), name, keep_running: marked.has(name) })
+  grid([("North", limit_kw)], [Farm { ..farm("Skua", 2021, 0, [("North", 1)]), turbines }])
 }
 
 pub fn outage_of(

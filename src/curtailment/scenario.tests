@@ -1,4 +1,4 @@
-import ./samples { farm, grid, marked_skua, turbine }
+import ./samples { farm, grid, skua, turbine }
 
 test "an empty scenario is valid, and so are farms whose turbines have the same names" {
   grid([], []).check()
@@ -57,7 +57,7 @@ test "a name that's empty or shows nothing is refused in a scenario that's built
 }
 
 test "a marked turbine needs a minimum above 0, with or without wind" {
-  var scenario = marked_skua(1000)
+  var scenario = skua(1000, marked: ["S3"])
   scenario.farms[0].turbines[2].available_kw = each(0, 1000)
   scenario.farms[0].turbines[2].minimum_kw = 1
   scenario.check()
