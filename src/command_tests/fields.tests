@@ -1,6 +1,6 @@
 // Damaged JSON, and fields that are missing, wrong or unknown.
 import json
-import server/scenarios
+import server/scenarios { run_command }
 import /src/main { with_tool }
 import ./helpers { outage_json, outage_refusal_of, refusal_of, scenario_json }
 
@@ -20,6 +20,27 @@ test "a refusal says where half of a surrogate pair is" with scenarios {
   with_tool(() => {
     expect refusal_of(source) == "\"{message}"
     expect outage_refusal_of(outage_json(source)) == "\"scenario.{message}"
+  })
+}
+
+const byte_order_mark = "\u{feff}"
+
+test "a byte-order mark changes no output" with scenarios {
+  (options, source) = each(("", scenario_json()), ("--outage", outage_json(scenario_json())))
+  with_tool(() => {
+    without = run_command(options, input: source)
+    expect without.exit_code == 0
+    expect run_command(options, input: byte_order_mark + source) == without
+  })
+}
+
+test "a refusal keeps its names after a byte-order mark" with scenarios {
+  period = `{"minutes": 60, "cable_limits_kw": {"North": -5}}`
+  message = `the limit of cable "North" must be 0 to 1000000000`
+  with_tool(() => {
+    expect refusal_of(byte_order_mark + scenario_json(limits: `"North": -5`)) == message
+    expect outage_refusal_of(byte_order_mark + outage_json(scenario_json(), period))
+      == "periods[0]: {message}"
   })
 }
 
@@ -70,6 +91,15 @@ test "a period needs its minutes, and can't have a null or repeated field" with 
     ] {
       expect outage_refusal_of(outage_json(scenario_json(), `{"minutes": 1}, ` + period)) == message
     }
+  })
+}
+
+test "a period's minutes have no point or exponent" with scenarios {
+  (minutes, reason) =
+    each(("60.0", "must be a whole number, without a point"), ("6e1", "can't have an exponent"))
+  source = outage_json(scenario_json(), `{"minutes": ` + minutes + "}")
+  with_tool(() => {
+    expect outage_refusal_of(source) == `"periods[0].minutes": ` + reason
   })
 }
 

@@ -84,6 +84,32 @@ fn first_targets(scenario: Scenario) -> List<Int> {
   plan(scenario).farms[0].turbines.map(turbine => turbine.target_kw)
 }
 
+test "of cables that tie, the bottleneck is the first among the farm's fractions" {
+  (first, second) = each(("South", "North"), ("North", "South"))
+  var scenario = skua(1000)
+  scenario.cable_limits_kw["South"] = 1000
+  scenario.farms[0].fractions = Map.of_pairs([(first, 1), (second, 1)])
+  expect first_targets(scenario) == [500, 500, 0]
+  expect plan(scenario).farms[0].bottleneck == first
+}
+
+test "a tiny fraction on a full cable stops a newer farm" {
+  var scenario = skua(3000)
+  scenario.farms.push(farm("Tern", 2025, 500_000, [("North", 0.000001)]))
+  farms = plan(scenario).farms
+  expect farms.map(planned => planned.allowance_kw) == [3000, 0] and farms[1].bottleneck == "North"
+}
+
+test "a tiny fraction stops no farm if the cable has a kilowatt to spare, and nor does 0" {
+  (limit_kw, fraction): (Kilowatts, Fraction) = each((3001, 0.000001), (3000, 0))
+  var scenario = skua(limit_kw)
+  scenario.farms.push(farm("Tern", 2025, 500_000, [("North", fraction)]))
+  planned = plan(scenario)
+  expect planned.farms.map(uncut => uncut.allowance_kw) == [3000, 500_000]
+  expect planned.farms.all(uncut => uncut.bottleneck is none)
+  expect planned.cables[0].load_kw == limit_kw
+}
+
 test "other turbines stop in a marked one's place, and those that run share in listed order" {
   expect plan(skua(1000, marked: ["S3"])).farms[0].turbines == [
     TurbinePlan { name: "S1", target_kw: 500, status: :reduced, bottleneck: "North" },

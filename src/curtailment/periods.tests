@@ -74,6 +74,35 @@ test "a running turbine makes way if only an idle one can meet the allowance" {
   expect stops_of(planned) == [(1, 60), (1, 60)]
 }
 
+test "a turbine with no minimum counts as stopped when its share comes to 0" {
+  var scenario = skua()
+  for edit turbine in scenario.farms[0].turbines { turbine.minimum_kw = 0 }
+  planned = plan_outage(outage_of(scenario, [north(2), north(3000), north(1)]))
+  expect targets_of(planned) == ["0/1/1", "1000/1000/1000", "0/0/1"]
+  expect stops_of(planned) == [(2, 120), (1, 60), (0, 0)]
+  expect energy_of(planned) == [(3003, 5997)]
+}
+
+test "peers may swap in every period, even if one has a marked turbine" {
+  farms = [
+    farm("Skua", 2021, 1000, [("North", 1)], 900),
+    farm("Puffin", 2021, 999, [("North", 1)], 900),
+  ]
+  var scenario = grid([("North", 1500)], farms)
+  scenario.farms[0].turbines[0].keep_running = each(false, true)
+  periods = [999, 1001, 999, 1001].map(kw => Period {
+    minutes: 60,
+    available_kw: change("Puffin", "T", kw),
+  })
+
+  planned = plan_outage(outage_of(scenario, periods))
+  expect planned.periods.map(period => period.plan.farms.map(peer => peer.allowance_kw))
+    == [[1000, 0], [0, 1001], [1000, 0], [0, 1001]]
+  expect planned.farms.map(peer => (peer.turbines[0].stops, peer.turbines[0].stopped_minutes))
+    == [(2, 120), (2, 120)]
+  expect energy_of(planned) == [(2000, 2000), (2002, 1998)]
+}
+
 test "the other turbines take turns to stop in a marked one's place" {
   periods = [1000, 3000, 1000, 3000, 1000].map(kw => north(kw))
   planned = plan_outage(outage_of(skua(marked: ["S3"]), periods))
@@ -173,6 +202,20 @@ test "a loss goes to its own period's bottleneck" {
   expect planned.farms.map(account => json.encode(account.lost_kwh_by_cable))
     == [`{"North":600,"South":701}`, `{}`]
   expect planned.cables.map(cable => cable.bottleneck_minutes) == [120, 60]
+}
+
+test "a gained fraction goes last in a tie, and losses are in the scenario's order of cables" {
+  planned = plan_outage(outage_of(grid([("South", 1000), ("North", 1000)], skua().farms), [
+    Period {
+      minutes: 60,
+      fractions: Map.of_pairs([("Skua", Map.of_pairs([("South", 1), ("North", 1)]))]),
+    },
+    Period { minutes: 60, cable_limits_kw: Map.of_pairs([("South", 999)]) },
+  ]))
+  expect targets_of(planned) == ["500/500/0", "499/500/0"]
+  expect planned.periods.filter_map(period => period.plan.farms[0].bottleneck) == ["North", "South"]
+  expect planned.farms[0].delivered_kwh == 1999
+  expect json.encode(planned.farms[0].lost_kwh_by_cable) == `{"South":2001,"North":2000}`
 }
 
 test "energy is rounded once, halves up, and a loss that rounds to 0 is still listed" {
