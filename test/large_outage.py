@@ -1,48 +1,30 @@
 #!/usr/bin/env python3
 """Runs the built program on large outages, and checks their turbines' starts, stops and accounts."""
-import json
-import os
 import random
-import subprocess
 from collections import Counter
+
+from outages import make_farm, plan_as_json, plan_as_tables
 
 rng = random.Random(1)
 
 
-def run(scenario, periods, *options):
-    source = json.dumps({"scenario": scenario, "start": "2028-01-01T00:00:00Z", "periods": periods})
-    command = [os.environ["PROGRAM"], "--outage", *options]
-    return subprocess.check_output(command, input=source, text=True)
-
-
-def make_farm(name, year, fractions, turbine_count, make_range):
-    turbines = []
-    for n in range(turbine_count):
-        low, high = make_range()
-        turbines.append({"name": f"T{n}", "minimum_kw": low, "available_kw": high})
-    connected = f"{year}-01-01"
-    return {"name": name, "connected": connected, "fractions": fractions, "turbines": turbines}
-
-
 def check_the_most_periods():
     """Every other minute of 366 days has a cut, for which three turbines take turns to stop."""
-    skua = make_farm("Skua", 2021, {"North": 1}, 3, lambda: (400, 1000))
+    skua = make_farm("Skua", 2021, {"North": 1}, [(400, 1000)] * 3)
     pair = [{"minutes": 1, "cable_limits_kw": {"North": kw}} for kw in (1000, 3000)]
-    printed = run({"cable_limits_kw": {"North": 0}, "farms": [skua]}, pair * 263_520)
-    periods, energy, _, stops, cables = [table.splitlines()[1:] for table in printed.split("\n\n")]
-    assert len(periods) == 527_040 and periods[-1].startswith("2028-12-31T23:59:00Z")
-    assert energy[0].split() == ["Skua", "17,568,000", "8,784,000"]
-    assert [row.split()[2:] for row in stops] == [["87,840", "87,840"]] * 3
-    assert cables[0].split() == ["North", "8,784,000", "263,520"]
+    periods, energy, _, stops, cables = plan_as_tables({"North": 0}, [skua], pair * 263_520)
+    assert len(periods) == 527_040 and periods[-1][0] == "2028-12-31T23:59:00Z"
+    assert energy[0] == ["Skua", "17,568,000", "8,784,000"]
+    assert [row[2:] for row in stops] == [["87,840", "87,840"]] * 3
+    assert cables[0] == ["North", "8,784,000", "263,520"]
 
 
 def check_a_marked_week():
     """In a week of half hours, the queue reaches every turbine but the marked one."""
-    skua = make_farm("Skua", 2021, {"North": 1}, 150, lambda: (400, 1000))
+    skua = make_farm("Skua", 2021, {"North": 1}, [(400, 1000)] * 150)
     skua["turbines"][-1]["keep_running"] = True
     pair = [{"minutes": 30, "cable_limits_kw": {"North": kw}} for kw in (20_000, 150_000)]
-    scenario = {"cable_limits_kw": {"North": 0}, "farms": [skua]}
-    printed = json.loads(run(scenario, pair * 168, "--json"))
+    printed = plan_as_json({"North": 0}, [skua], pair * 168)
     *others, marked = [turbine["stops"] for turbine in printed["farms"][0]["turbines"]]
     assert marked == 0 and set(others) == {112, 113}
 
@@ -79,7 +61,8 @@ def check_a_busy_grid(farm_count, turbine_count, period_count, make_range):
     cables, farms, periods = ["A", "B", "C"], [], []
     for n in range(farm_count):
         fractions = {cable: rng.uniform(0.1, 1) for cable in rng.sample(cables, 2)}
-        farms.append(make_farm(f"F{n}", 2000 + n % 3, fractions, turbine_count, make_range))
+        ranges = [make_range() for _ in range(turbine_count)]
+        farms.append(make_farm(f"F{n}", 2000 + n % 3, fractions, ranges))
     for _ in range(period_count):
         limits = {rng.choice(cables): rng.randrange(farm_count * turbine_count * 6_000)}
         wind = {
@@ -89,8 +72,7 @@ def check_a_busy_grid(farm_count, turbine_count, period_count, make_range):
         minutes = rng.randrange(1, 120)
         periods.append({"minutes": minutes, "cable_limits_kw": limits, "available_kw": wind})
 
-    scenario = {"cable_limits_kw": dict.fromkeys(cables, 10**9), "farms": farms}
-    printed = json.loads(run(scenario, periods, "--json"))
+    printed = plan_as_json(dict.fromkeys(cables, 10**9), farms, periods)
     spared = 0
     for at, farm in enumerate(farms):
         plans = [period["plan"]["farms"][at] for period in printed["periods"]]

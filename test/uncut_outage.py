@@ -1,29 +1,13 @@
 #!/usr/bin/env python3
 """Checks that on-or-off turbines cost little time or memory in an outage that doesn't cut them."""
-import json
-import os
 import random
 import resource
-import subprocess
+
+from outages import make_farm, plan_as_json, plan_as_tables
+
+MAX_SECONDS = 30  # The slowest run takes about a second.
 
 rng = random.Random(1)
-
-
-def run(limit_kw, farms, periods, *options):
-    scenario = {"cable_limits_kw": {"North": limit_kw}, "farms": farms}
-    source = json.dumps({"scenario": scenario, "start": "2027-03-01T06:00:00Z", "periods": periods})
-    command = [os.environ["PROGRAM"], "--outage", *options]
-    # The slowest takes about a second.
-    return subprocess.check_output(command, input=source, text=True, timeout=30)
-
-
-def make_farm(name, year, ranges):
-    turbines = [
-        {"name": f"S{n}", "minimum_kw": low, "available_kw": high}
-        for n, (low, high) in enumerate(ranges, 1)
-    ]
-    connected = f"{year}-01-01"
-    return {"name": name, "connected": connected, "fractions": {"North": 1}, "turbines": turbines}
 
 
 def wind(farm, chance_of_calm):
@@ -35,10 +19,10 @@ def wind(farm, chance_of_calm):
 
 def check_a_start_after_a_calm(limit_kw=10**9, is_marked=False, newer_farms=()):
     """Skua has 2**28 totals. Returns the newer farms' allowances in each period."""
-    skua = make_farm("Skua", 2021, [(2**n, 2**n) for n in range(1, 29)])
+    skua = make_farm("Skua", 2021, {"North": 1}, [(2**n, 2**n) for n in range(1, 29)])
     skua["turbines"][0]["keep_running"] = is_marked
     periods = [{"minutes": 60, "available_kw": {"Skua": wind(skua, chance)}} for chance in (1, 0)]
-    printed = json.loads(run(limit_kw, [skua, *newer_farms], periods, "--json"))
+    printed = plan_as_json({"North": limit_kw}, [skua, *newer_farms], periods, MAX_SECONDS)
     account = printed["farms"][0]
     assert (account["delivered_kwh"], account["lost_kwh"]) == (536_870_910, 0)
 
@@ -51,12 +35,10 @@ def check_a_start_after_a_calm(limit_kw=10**9, is_marked=False, newer_farms=()):
 
 def check_a_week_of_lulls():
     sizes = [[rng.randint(10_000, 15_000) for _ in range(150)] for _ in range(50)]
-    farms = [make_farm(f"F{n}", 2021, zip(own, own)) for n, own in enumerate(sizes)]
+    farms = [make_farm(f"F{n}", 2021, {"North": 1}, zip(own, own)) for n, own in enumerate(sizes)]
     winds = [{farm["name"]: wind(farm, 0.05) for farm in farms} for _ in range(336)]
-    printed = run(10**9, farms, [{"minutes": 30, "available_kw": now} for now in winds])
-    _, energy, losses, stops, cables = [
-        [row.split() for row in table.splitlines()[1:]] for table in printed.split("\n\n")
-    ]
+    periods = [{"minutes": 30, "available_kw": now} for now in winds]
+    _, energy, losses, stops, cables = plan_as_tables({"North": 10**9}, farms, periods, MAX_SECONDS)
     for farm, row in zip(farms, energy, strict=True):
         half_kwh = sum(sum(now[farm["name"]].values()) for now in winds)
         assert row == [farm["name"], f"{(half_kwh + 1) // 2:,}", "0"]
@@ -66,6 +48,6 @@ def check_a_week_of_lulls():
 
 check_a_start_after_a_calm()
 check_a_start_after_a_calm(is_marked=True)
-tern = make_farm("Tern", 2024, [(400, 1000)])
+tern = make_farm("Tern", 2024, {"North": 1}, [(400, 1000)])
 assert check_a_start_after_a_calm(536_871_410, newer_farms=[tern]) == [[1000], [500]]
 check_a_week_of_lulls()
