@@ -112,6 +112,12 @@ test "a refusal has the whole names of the cable and the farm, whatever and wher
   }
 }
 
+test "a farm that's named again after its bad fraction goes by its last name" {
+  farm = `{"name": "First", "fractions": {"A": 2}, "fractions": {"B": 2}, "name": "Last"}`
+  expect refusal_of(`{"farms": [` + farm + "]}")
+    == `the fraction of farm "Last" on cable "A" must be 0 to 1`
+}
+
 test "an outage that's written as JSON reads back, in the same order" (
   sample: SmallScenario,
   seed: u64,
@@ -205,6 +211,16 @@ test "an unknown field is named whole, whatever its name and wherever it is" (dr
       expect_field(outage_refusal_of(outage.replace(beside, field + beside)), place, name)
     }
   }
+}
+
+test "an unknown field whose name looks like a path isn't taken for a bad limit" {
+  scenario = `{"cable_limits_kw.North export": 1, "cable_limits_kw": {"North export": -5}}`
+  expect_field(refusal_of(scenario), "line 1", "cable_limits_kw.North export")
+  expect_field(
+    outage_refusal_of(`{"scenario": ` + scenario + "}"),
+    `"scenario"`,
+    "cable_limits_kw.North export",
+  )
 }
 
 fn expect_field(refusal: Text?, place: Str, name: Str) {
