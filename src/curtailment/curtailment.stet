@@ -18,6 +18,7 @@ import ./ledger { Ledger }
 import ./names { shows_nothing }
 import ./outage as outages { length_of, max_minutes }
 import ./ranks
+import ./read_errors
 import ./reading
 import ./rules { is_held_back, load, load_per_kw, units_per_kw }
 import ./scenario as input
@@ -33,7 +34,7 @@ pub type Scenario = input.Scenario
 pub type Farm = input.Farm
 pub type Fraction = input.Fraction
 pub type Problem = input.Problem
-pub type ReadError = reading.ReadError
+pub type ReadError = read_errors.ReadError
 pub type Turbine = turbines.Turbine
 pub type Kilowatts = turbines.Kilowatts
 
@@ -42,8 +43,8 @@ pub type Period = outages.Period
 pub type Minutes = outages.Minutes
 pub type OutageProblem = outages.OutageProblem
 pub type PeriodProblem = outages.PeriodProblem
-pub type OutageReadError = reading.OutageReadError
-pub type BadChange = reading.BadChange
+pub type OutageReadError = read_errors.OutageReadError
+pub type BadChange = read_errors.BadChange
 
 // Farms, turbines and cables are in the scenario's order.
 pub data Plan is Json { farms: List<FarmPlan>, cables: List<CableLoad> }
