@@ -18,21 +18,21 @@ proof fn displaces_an_earlier(
   require are_one_each(turns, turbines.size), turns.sorted((a, b) => a.comes_before(b))
   require can_follow(turbines, targets), are_decided_in(turns, turbines, targets)
   require meet_alike(turbines, targets, others)
-  require 0 <= at < turns.size, turns[at].stage is not :idle
+  require 0 <= at < turns.size, turns[at].stage is not :reserve
   require runs_only_in(others, targets, turbines, turns[at].at)
   claim any earlier in 0..at { runs_only_in(targets, others, turbines, turns[earlier].at) }
 
   if every earlier in 0..at {
     not runs_only_in(targets, others, turbines, turns[earlier].at)
   } {
-    idle_come_last(turns)
+    reserves_come_last(turns)
     within_ranges(turbines, others)
     add_up_in_any_order(turns, ranges_of(turbines, others))
     gets_preferred(
       turns.map(turn => turbines[turn.at]),
       turns.map(turn => ranges_of(turbines, targets)[turn.at]),
       turns.map(turn => ranges_of(turbines, others)[turn.at]),
-      turns.count(turn => turn.stage is not :idle),
+      turns.count(turn => turn.stage is not :reserve),
       targets.sum(),
       at + 1,
     )
@@ -46,9 +46,11 @@ proof fn marked_go_first(histories: [History], turbines: [Turbine], turns: [Turn
   claim spare_the_marked(turbines, were_running(histories), targets)
 
   prove every at, turn in turns {
-    if turn.stage is :marked | :marked_idle { stops_only_for_marked(turbines, targets, turn.at) }
+    if turn.stage is :marked_not_idle | :marked_idle {
+      stops_only_for_marked(turbines, targets, turn.at)
+    }
   } by {
-    if turn.stage is :marked | :marked_idle {
+    if turn.stage is :marked_not_idle | :marked_idle {
       prove every others: List<Int> {
         if meet_alike(turbines, targets, others)
             and runs_only_in(others, targets, turbines, turn.at) {
@@ -109,7 +111,7 @@ proof fn queue_is_the_list(
   turns: [Turn],
   targets: [Int],
 ) {
-  require are_blank(histories)
+  require are_all_new(histories)
   require are_turns_of(turns, histories, turbines, targets.sum()), can_follow(turbines, targets)
   require are_decided_in(turns, turbines, targets)
   claim stop_marked_last(turbines, targets)

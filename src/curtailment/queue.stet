@@ -1,5 +1,5 @@
-// Chooses which turbines run in a period of an outage, so that they take turns to stop, and none
-// stops or starts needlessly. Marked turbines are the last to stop, and take no turns.
+// Queues a farm's turbines by their marks and their histories, and has them decided in that order.
+// In an outage every farm is queued, and in a scenario alone, only one that has a marked turbine.
 
 part of dispatch
 
@@ -18,7 +18,7 @@ pub spec fn minutes_stopped(histories: [History]) -> [Int] {
   histories.map(history => history.stopped_minutes)
 }
 
-spec fn are_blank(histories: [History]) -> Bool {
+spec fn are_all_new(histories: [History]) -> Bool {
   every history in histories { history == History {} }
 }
 
@@ -88,9 +88,9 @@ spec fn are_decided_in(turns: [Turn], turbines: [Turbine], targets: [Int]) -> Bo
   if not every turn in turns { 0 <= turn.at < turbines.size } { return false }
   in_turn = turns.map(turn => turbines[turn.at])
   chosen = turns.map(turn => ranges_of(turbines, targets)[turn.at])
-  first_idle = turns.count(turn => turn.stage is not :idle)
-  are_stops_needed(in_turn, chosen, first_idle, targets.sum(), targets.sum())
-    and are_starts_needed(in_turn, chosen, first_idle, targets.sum(), targets.sum())
+  first_reserve = turns.count(turn => turn.stage is not :reserve)
+  are_stops_needed(in_turn, chosen, first_reserve, targets.sum(), targets.sum())
+    and are_starts_needed(in_turn, chosen, first_reserve, targets.sum(), targets.sum())
 }
 
 // Returns a target for each turbine, given a history for each.
@@ -109,18 +109,18 @@ pub fn targets_after(histories: [History], turbines: [Turbine], allowance: Kilow
     minutes_stopped(histories),
     result,
   )
-  claim if are_blank(histories) { stop_marked_last(turbines, result) }
+  claim if are_all_new(histories) { stop_marked_last(turbines, result) }
 
   // Totals can take minutes and gigabytes, and none are worked out for a farm that isn't cut.
   claim if allowance == full_output(turbines) { Totals.including_first never called }
 
   turns = turns_of(histories, turbines, allowance)
   in_turn = turns.map(turn => turbines[turn.at])
-  first_idle = turns.count(turn => turn.stage is not :idle)
-  proof idle_come_last(turns)
+  first_reserve = turns.count(turn => turn.stage is not :reserve)
+  proof reserves_come_last(turns)
   proof reordered(turns, turbines)
   proof gives_in_any_order(turbines, in_turn, allowance, allowance)
-  chosen = ranges_for(in_turn, first_idle, allowance)
+  chosen = ranges_for(in_turn, first_reserve, allowance)
 
   // The odd kilowatts go by the listed order, and not by the queue's.
   var ranges = List.filled(turbines.size, stopped)
@@ -141,25 +141,25 @@ pub fn targets_after(histories: [History], turbines: [Turbine], allowance: Kilow
   proof deciding_in_turn_spares(histories, turbines, turns, given)
   proof marked_go_first(histories, turbines, turns, given)
   proof least_stopped_go_first(histories, turbines, turns, given)
-  proof if are_blank(histories) { queue_is_the_list(histories, turbines, turns, given) }
+  proof if are_all_new(histories) { queue_is_the_list(histories, turbines, turns, given) }
   given
 }
 
-// The stages are decided in this order. In the last, a turbine stays at 0 if it can, and in the
-// others it runs if it can.
-table Stage   | order: Int {
-  marked      | 0
-  marked_idle | 1
-  running     | 2
-  idle        | 3
+// The stages are decided in this order. A reserve stays at 0 if it can, and any other turbine runs
+// if it can.
+table Stage         | order: Int {
+  marked_not_idle   | 0
+  marked_idle       | 1
+  unmarked_not_idle | 2
+  reserve           | 3
 }
 
 // A mark isn't reason enough to start a turbine while the running ones can carry on.
 table stage_of(is_marked: Bool, was_idle: Bool, carries_on: Bool) -> Stage {
-  true | false | _     => :marked
+  true | false | _     => :marked_not_idle
   true | true  | false => :marked_idle
-  _    | false | _     => :running
-  _    | true  | _     => :idle
+  _    | false | _     => :unmarked_not_idle
+  _    | true  | _     => :reserve
 }
 
 // A turbine's position in its farm's list, and what sets its turn to be decided.
@@ -168,14 +168,14 @@ data Turn { at: Int, stage: Stage, stopped_minutes: Int }
 // Unmarked turbines take turns to stop. Marked ones don't, since that would stop them all.
 fn Turn.is_queued_before(self, other: Turn) -> Bool {
   if @stopped_minutes == other.stopped_minutes { return @at < other.at }
-  if @stage is :marked | :marked_idle { return @stopped_minutes < other.stopped_minutes }
+  if @stage is :marked_not_idle | :marked_idle { return @stopped_minutes < other.stopped_minutes }
   @stopped_minutes > other.stopped_minutes
 }
 
 // Each stage is decided in the queue's order, except the last, which goes from the queue's back.
 fn Turn.comes_before(self, other: Turn) -> Bool {
   if @stage != other.stage { return @stage.order < other.stage.order }
-  if @stage is :idle { other.is_queued_before(self) } else { @is_queued_before(other) }
+  if @stage is :reserve { other.is_queued_before(self) } else { @is_queued_before(other) }
 }
 
 // Each position below `count` has one turn.
