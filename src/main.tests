@@ -1,6 +1,6 @@
-// What the command prints, and its exit codes. The tests of its input are in command_tests/.
+// What the command prints, and its exit codes. The tests of its input are in command_*.tests.
 import server/scenarios { CommandResult, run_command, write_file }
-import ./command_tests/helpers { outage_json, plan_of, scenario_json }
+import ./command_helpers { outage_json, plan_of, scenario_json }
 import ./curtailment/samples
 
 // Lets the scene run the real main, on a simulated machine.

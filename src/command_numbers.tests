@@ -1,7 +1,7 @@
 // How fractions, limits and a period's changes are read, and how a bad one is named.
 import server/scenarios
-import /src/main { with_tool }
-import ./helpers { outage_json, outage_refusal_of, plan_of, refusal_of, scenario_json }
+import ./main { with_tool }
+import ./command_helpers { outage_json, outage_refusal_of, plan_of, refusal_of, scenario_json }
 
 // Gives North this fraction and this limit. South is listed first, so that an answer can't be right
 // just by naming the first cable. S3 has no minimum, so that every kilowatt of room shows.

@@ -1,10 +1,10 @@
 // How `keep_running` is read, written and refused.
 import json
 import server/scenarios
-import /src/curtailment/curtailment
-import /src/curtailment/samples
-import /src/main { with_tool }
-import ./helpers { outage_json, outage_refusal_of, plan_of, refusal_of, scenario_json }
+import ./curtailment/curtailment
+import ./curtailment/samples
+import ./main { with_tool }
+import ./command_helpers { outage_json, outage_refusal_of, plan_of, refusal_of, scenario_json }
 
 const mark_is_true = `"minimum_kw": 400, "keep_running": true`
 const mark_is_false = `"minimum_kw": 400, "keep_running": false`

@@ -1,8 +1,8 @@
 // Damaged JSON, and fields that are missing, wrong or unknown.
 import json
 import server/scenarios { run_command }
-import /src/main { with_tool }
-import ./helpers { outage_json, outage_refusal_of, refusal_of, scenario_json }
+import ./main { with_tool }
+import ./command_helpers { outage_json, outage_refusal_of, refusal_of, scenario_json }
 
 test "a scenario that's cut short, or has a value of the wrong kind, is refused" with scenarios {
   with_tool(() => {

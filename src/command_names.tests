@@ -1,8 +1,8 @@
 // Names of cables, farms and turbines that are blank, odd, repeated or unknown.
 import json
 import server/scenarios { run_command }
-import /src/main { with_tool }
-import ./helpers { outage_json, outage_refusal_of, plan_of, refusal_of, scenario_json }
+import ./main { with_tool }
+import ./command_helpers { outage_json, outage_refusal_of, plan_of, refusal_of, scenario_json }
 
 test "a blank name is refused, as a cable's, a farm's or a turbine's" with scenarios {
   blank = json.quote(each("", "   ", "\t"))

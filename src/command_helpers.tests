@@ -1,7 +1,7 @@
 // Writes the command's input, and gives it to both the command and the library.
 import json
 import server/scenarios { CommandResult, run_command }
-import /src/curtailment/curtailment
+import ./curtailment/curtailment
 
 // The JSON of `samples.skua(1000)`, unless a part is given. Each part is text, so that a test can
 // write what no Scenario could hold. `s3` has the fields that follow S3's available output.
