@@ -12,7 +12,7 @@ must terminate
 import format
 import json { Json }
 import time
-import ./dispatch { History, minutes_stopped, were_running }
+import ./dispatch { History, Past, keep_outage_stop_rules, pasts_of }
 import ./fairness { fair_share_keeps_up, has_fair_share, keeps_up }
 import ./ledger { Ledger }
 import ./names { shows_nothing }
@@ -175,9 +175,7 @@ spec fn Plan.reports(self, ledger: Ledger) -> Bool {
 }
 
 pub spec fn FarmPlan.is_plan_for(self, farm: Farm) -> Bool {
-  @keeps_rules_for(farm)
-    and dispatch.stop_only_as_needed(farm.turbines, @targets())
-    and dispatch.keep_the_marked_running(farm.turbines, @targets())
+  @keeps_rules_for(farm) and dispatch.favor_the_first_listed(farm.turbines, @targets())
 }
 
 // What holds however it was decided which turbines run.

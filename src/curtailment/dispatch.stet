@@ -1,66 +1,9 @@
 // Splits a farm's allowance among its turbines.
 
-part choice, queue, proofs/choice, proofs/marks, proofs/queue
+part choice, queue, stop_rules, proofs/choice, proofs/queue, proofs/stop_rules
 
 import ./totals { Totals, can_give, gives_in_any_order, gives_up_to_full }
 import ./turbines { Kilowatts, Turbine, can_follow, full_output, max_kw }
-
-// A turbine that could run is stopped only if the allowance can't be met with it, given which of
-// the earlier ones run, and whatever the later ones do. The marked ones count as listed first.
-pub spec fn stop_only_as_needed(turbines: [Turbine], targets: [Int]) -> Bool {
-  if turbines.any(turbine => turbine.keep_running) { return stop_marked_last(turbines, targets) }
-  are_stops_needed(
-    turbines,
-    ranges_of(turbines, targets),
-    turbines.size,
-    targets.sum(),
-    targets.sum(),
-  )
-}
-
-// Any other way to meet the allowance that runs a stopped turbine stops one that's ahead of it.
-spec fn stop_marked_last(turbines: [Turbine], targets: [Int]) -> Bool {
-  every others: List<Int>, at: Int {
-    if meet_alike(turbines, targets, others) and runs_only_in(others, targets, turbines, at) {
-      any ahead, turbine in turbines {
-        runs_only_in(targets, others, turbines, ahead)
-          and if turbine.keep_running == turbines[at].keep_running {
-            ahead < at
-          } else {
-            turbine.keep_running
-          }
-      }
-    }
-  }
-}
-
-// No unmarked turbines could stop in this one's place: any other way to meet the allowance that
-// starts it stops a marked turbine.
-pub spec fn stops_only_for_marked(turbines: [Turbine], targets: [Int], at: Int) -> Bool {
-  every others: List<Int> {
-    if meet_alike(turbines, targets, others) and runs_only_in(others, targets, turbines, at) {
-      any other, turbine in turbines {
-        turbine.keep_running and runs_only_in(targets, others, turbines, other)
-      }
-    }
-  }
-}
-
-spec fn meet_alike(turbines: [Turbine], targets: [Int], others: [Int]) -> Bool {
-  can_follow(turbines, others) and others.sum() == targets.sum()
-}
-
-// The turbine has a minimum, and it runs with `targets` but is stopped with `others`.
-spec fn runs_only_in(targets: [Int], others: [Int], turbines: [Turbine], at: Int) -> Bool {
-  turbine = turbines.get(at) else return false
-  turbine.minimum_kw > 0 and (targets.get(at) else 0) > 0 and others.get(at) == 0
-}
-
-pub spec fn keep_the_marked_running(turbines: [Turbine], targets: [Int]) -> Bool {
-  every at, turbine in turbines {
-    if turbine.keep_running { stops_only_for_marked(turbines, targets, at) }
-  }
-}
 
 // Each running turbine gives its minimum, and a part of the rest of the allowance. That part is
 // less than a kilowatt from its exact share by the width of its range.
@@ -100,8 +43,7 @@ pub fn targets(turbines: [Turbine], allowance: Kilowatts) -> List<Int> {
   proved require full_output(turbines) <= max_kw, can_give(turbines, allowance, allowance)
   claim can_follow(turbines, result)
   claim result.sum() == allowance
-  claim stop_only_as_needed(turbines, result)
-  claim keep_the_marked_running(turbines, result)
+  claim favor_the_first_listed(turbines, result)
   claim share_by_range(turbines, result)
 
   // With no history, the queue is the list. An unmarked farm is spared the cost of sorting it.
@@ -112,6 +54,7 @@ pub fn targets(turbines: [Turbine], allowance: Kilowatts) -> List<Int> {
   ranges = ranges_for(turbines, turbines.size, allowance)
   given = share_out(allowance, ranges)
   prove ranges_of(turbines, given) == ranges
+  proof the_list_favors_the_first_listed(turbines, given)
   given
 }
 

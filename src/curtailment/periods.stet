@@ -20,20 +20,9 @@ pub fn plan_outage(outage: Outage) -> OutagePlan fails OutageProblem {
   claim succeeds == outage.is_valid()
   claim if succeeds { result.periods.size == outage.periods.size }
 
-  // Every period keeps the rules, and its turbines don't stop or start needlessly. No marked one
-  // stops where unmarked ones could, unless it's idle and no turbine has to stop or start.
+  // Every period keeps the rules of its scenario, and an outage's rules for which turbines stop.
   claim if succeeds {
     every at in 0..outage.periods.size { is_period_of(outage, result.periods, at) }
-  }
-
-  // Nor is a running one stopped where a marked one with more stopped minutes could be.
-  claim if succeeds {
-    every at in 1..outage.periods.size {
-      result.periods[at].plan.spares_the_least_stopped(
-        outage.scenario_after(at + 1),
-        result.periods[..at],
-      )
-    }
   }
 
   // Its allowances, bottlenecks and loads are those of its scenario planned alone.
@@ -70,11 +59,7 @@ pub spec fn is_period_of(outage: Outage, periods: [PeriodPlan], at: Int) -> Bool
   scenario = outage.scenario_after(at + 1)
   period.minutes == outage.periods.get(at)?.minutes
     and period.plan.keeps_rules_for(scenario)
-    and if at > 0 {
-      period.plan.spares_the_turbines(scenario, periods[at - 1].plan)
-    } else {
-      period.plan.keeps_the_marked_running(scenario)
-    }
+    and period.plan.keeps_stop_rules_after(periods[..at], scenario)
 }
 
 // All that `plan` claims, apart from the order in which turbines stop.
@@ -95,46 +80,31 @@ pub spec fn Plan.keeps_rules_for(self, scenario: Scenario) -> Bool {
     }
 }
 
-pub spec fn Plan.spares_the_turbines(self, scenario: Scenario, before: Plan) -> Bool {
-  @farms.size == before.farms.size == scenario.farms.size
-    and every at, farm in scenario.farms { @farms[at].spares(farm, before.farms[at].are_running()) }
-}
-
-pub spec fn FarmPlan.spares(self, farm: Farm, ran_before: [Bool]) -> Bool {
-  dispatch.spare_the_turbines(farm.turbines, ran_before, @targets())
-    and dispatch.spare_the_marked(farm.turbines, ran_before, @targets())
-}
-
-pub spec fn Plan.spares_the_least_stopped(self, scenario: Scenario, earlier: [PeriodPlan]) -> Bool {
-  before = earlier.last() else return false
-  @farms.size == before.plan.farms.size == scenario.farms.size
-    and every at, farm in scenario.farms {
-      dispatch.spare_the_least_stopped(
-        farm.turbines,
-        before.plan.farms[at].are_running(),
-        range_list(0, farm.turbines.size).map(turbine => stopped_minutes_in(earlier, at, turbine)),
-        @farms[at].targets(),
-      )
-    }
-}
-
-// How long these periods show the turbine as `stopped`.
-pub spec fn stopped_minutes_in(periods: [PeriodPlan], farm: Int, turbine: Int) -> Int {
-  periods.sum(period => if period.plan.stops(farm, turbine) { Int(period.minutes) } else { 0 })
-}
-
-pub spec fn Plan.stops(self, farm: Int, turbine: Int) -> Bool {
-  @farms.get(farm)?.turbines.get(turbine)?.status == :stopped
-}
-
-pub spec fn Plan.keeps_the_marked_running(self, scenario: Scenario) -> Bool {
+pub spec fn Plan.keeps_stop_rules_after(self, earlier: [PeriodPlan], scenario: Scenario) -> Bool {
   @farms.size == scenario.farms.size and every at, farm in scenario.farms {
-    dispatch.keep_the_marked_running(farm.turbines, @farms[at].targets())
+    pasts = range_list(0, farm.turbines.size).map(turbine => past_in(earlier, at, turbine))
+    keep_outage_stop_rules(farm.turbines, pasts, @farms[at].targets())
   }
 }
 
-pub spec fn FarmPlan.are_running(self) -> [Bool] {
-  @turbines.map(turbine => turbine.target_kw != 0)
+// This reads the periods' plans, so that no rule rests on the histories that the code keeps.
+internal spec fn past_in(periods: [PeriodPlan], farm: Int, turbine: Int) -> Past {
+  Past {
+    was_running: if periods.last() is some(last) {
+      last.turbine_at(farm, turbine)?.target_kw != 0
+    } else {
+      true
+    },
+    stopped_minutes: periods.sum(period => period.stopped_minutes_of(farm, turbine)),
+  }
+}
+
+spec fn PeriodPlan.stopped_minutes_of(self, farm: Int, turbine: Int) -> Int {
+  if @turbine_at(farm, turbine)?.status == :stopped { Int(@minutes) } else { 0 }
+}
+
+spec fn PeriodPlan.turbine_at(self, farm: Int, turbine: Int) -> TurbinePlan? {
+  @plan.farms.get(farm)?.turbines.get(turbine)
 }
 
 pub spec fn Plan.is_allocated_as(self, scenario: Scenario) -> Bool {
@@ -151,10 +121,6 @@ fn plan_periods(outage: Outage) -> (List<PeriodPlan>, List<List<History>>) {
   claim result.0.size == outage.periods.size and can_add_up(result.0, outage.scenario)
   claim every at in 0..outage.periods.size { is_period_of(outage, result.0, at) }
   claim every at, period in result.0 { period.plan.is_allocated_as(outage.scenario_after(at + 1)) }
-  claim every at in 1..outage.periods.size {
-    result.0[at].plan.spares_the_least_stopped(outage.scenario_after(at + 1), result.0[..at])
-  }
-
   claim are_for_turbines_of(result.1, outage.scenario)
 
   var scenario = outage.scenario, periods = List<PeriodPlan>(), elapsed = 0
@@ -168,19 +134,10 @@ fn plan_periods(outage: Outage) -> (List<PeriodPlan>, List<List<History>>) {
 
     // The histories are what the periods so far show.
     invariant every own in histories { are_within(own, elapsed) }
-    invariant count_the_minutes_of(histories, periods)
-    invariant if at > 0 { end_with(histories, periods[at - 1].plan) }
-    invariant if at == 0 {
-      every own in histories {
-        every history in own { not history.was_off }
-      }
-    }
+    invariant are_histories_of(histories, periods)
 
     // The claims grow by a period in each pass.
     invariant every done in 0..at { is_period_of(outage, periods, done) }
-    invariant every done in 1..at {
-      periods[done].plan.spares_the_least_stopped(outage.scenario_after(done + 1), periods[..done])
-    }
 
     prove outage.admits_period(at)
     start = outage.time_after(elapsed) else never
@@ -188,12 +145,7 @@ fn plan_periods(outage: Outage) -> (List<PeriodPlan>, List<List<History>>) {
     prove identical(scenario, outage.scenario_after(at + 1))
     planned = plan_after(histories, scenario)
     proof is_in_bounds(planned, scenario, outage.scenario)
-    prove if at > 0 { planned.spares_the_turbines(scenario, periods[at - 1].plan) }
-    proof if at > 0 {
-      spared_by_the_plans_minutes(planned, scenario, histories, periods)
-    }
-
-    prove if at == 0 { planned.keeps_the_marked_running(scenario) }
+    proof histories_give_the_pasts(histories, periods, scenario)
     record(edit histories, planned, period.minutes, proof_only(elapsed))
     periods.push(PeriodPlan { start, minutes: period.minutes, plan: planned })
     elapsed += period.minutes
@@ -210,21 +162,15 @@ proof fn is_in_bounds(planned: Plan, scenario: Scenario, given: Scenario) {
   claim planned.is_within(given)
 }
 
-proof fn spared_by_the_plans_minutes(
-  planned: Plan,
-  scenario: Scenario,
+proof fn histories_give_the_pasts(
   histories: [List<History>],
   earlier: [PeriodPlan],
+  scenario: Scenario,
 ) {
-  require earlier.size > 0, end_with(histories, earlier[earlier.size - 1].plan)
-  require count_the_minutes_of(histories, earlier), are_for_turbines_of(histories, scenario)
-  require planned.farms.size == scenario.farms.size
-  require every at, farm in planned.farms { farm.follows(scenario.farms[at], histories[at]) }
-  claim planned.spares_the_least_stopped(scenario, earlier)
-
-  prove every at, farm in scenario.farms {
-    minutes_stopped(histories[at])
-      == range_list(0, farm.turbines.size).map(turbine => stopped_minutes_in(earlier, at, turbine))
+  require are_histories_of(histories, earlier), are_for_turbines_of(histories, scenario)
+  claim every at, farm in scenario.farms {
+    pasts_of(histories[at])
+      == range_list(0, farm.turbines.size).map(turbine => past_in(earlier, at, turbine))
   }
 }
 
@@ -234,19 +180,13 @@ spec fn are_for_turbines_of(histories: [List<History>], scenario: Scenario) -> B
     and every at, own in histories { own.size == scenario.farms[at].turbines.size }
 }
 
-// The farm's plan spares the turbines that their histories say it should.
-spec fn FarmPlan.follows(self, farm: Farm, histories: [History]) -> Bool {
-  ran_before = were_running(histories)
-  minutes = minutes_stopped(histories)
-  @spares(farm, ran_before)
-    and dispatch.spare_the_least_stopped(farm.turbines, ran_before, minutes, @targets())
-}
-
 fn plan_after(histories: [List<History>], scenario: Scenario) -> Plan {
   proved require scenario.is_valid(), are_for_turbines_of(histories, scenario)
   claim result.keeps_rules_for(scenario)
   claim result.is_allocated_as(scenario)
-  claim every at, farm in result.farms { farm.follows(scenario.farms[at], histories[at]) }
+  claim every at, farm in scenario.farms {
+    keep_outage_stop_rules(farm.turbines, pasts_of(histories[at]), result.farms[at].targets())
+  }
 
   ledger = ranks.allocate(scenario)
   proof every_farm_keeps_up(ledger)
@@ -260,7 +200,11 @@ fn plan_after(histories: [List<History>], scenario: Scenario) -> Plan {
     }
 
     invariant every done, planned in farms {
-      planned.follows(scenario.farms[done], histories[done])
+      keep_outage_stop_rules(
+        scenario.farms[done].turbines,
+        pasts_of(histories[done]),
+        planned.targets(),
+      )
     }
 
     targets = dispatch.targets_after(histories[at], farm.turbines, ledger.allowances[at])
@@ -275,16 +219,9 @@ spec fn are_within(histories: [History], minutes: Int) -> Bool {
   every history in histories { history.stops <= history.stopped_minutes <= minutes }
 }
 
-spec fn end_with(histories: [List<History>], last: Plan) -> Bool {
-  histories.size == last.farms.size
-    and every at, own in histories { were_running(own) == last.farms[at].are_running() }
-}
-
-spec fn count_the_minutes_of(histories: [List<History>], periods: [PeriodPlan]) -> Bool {
+spec fn are_histories_of(histories: [List<History>], periods: [PeriodPlan]) -> Bool {
   every farm, own in histories {
-    every turbine, history in own {
-      history.stopped_minutes == stopped_minutes_in(periods, farm, turbine)
-    }
+    every turbine, history in own { history.past() == past_in(periods, farm, turbine) }
   }
 }
 
@@ -293,6 +230,7 @@ spec fn gain_minutes(before: [History], after: [History], farm: FarmPlan, minute
   before.size == after.size == farm.turbines.size and every at, turbine in farm.turbines {
     gained = if turbine.status is :stopped { minutes } else { 0 }
     after[at].stopped_minutes == before[at].stopped_minutes + gained
+      and after[at].was_off == (turbine.target_kw == 0)
   }
 }
 
@@ -308,7 +246,7 @@ fn record(
     own.size == planned.farms[at].turbines.size and are_within(own, elapsed)
   }
 
-  claim end_with(histories, planned)
+  claim histories.size == planned.farms.size
   claim every at, own in histories {
     gain_minutes((old histories)[at], own, planned.farms[at], minutes)
       and are_within(own, elapsed + minutes)
@@ -321,7 +259,6 @@ fn record(
 
 fn histories_after(before: [History], farm: FarmPlan, minutes: Minutes) -> List<History> {
   proved require before.size == farm.turbines.size, are_within(before, max_minutes)
-  claim result.size == before.size and were_running(result) == farm.are_running()
   claim gain_minutes(before, result, farm, minutes)
   claim every at, after in result {
     after.stops <= after.stopped_minutes <= before[at].stopped_minutes + minutes

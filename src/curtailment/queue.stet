@@ -10,13 +10,11 @@ pub data History {
   stopped_minutes: Int = 0,
 }
 
-pub spec fn were_running(histories: [History]) -> [Bool] {
-  histories.map(history => not history.was_off)
+pub spec fn History.past(self) -> Past {
+  Past { was_running: not @was_off, stopped_minutes: @stopped_minutes }
 }
 
-pub spec fn minutes_stopped(histories: [History]) -> [Int] {
-  histories.map(history => history.stopped_minutes)
-}
+pub spec fn pasts_of(histories: [History]) -> [Past] { histories.map(history => history.past()) }
 
 spec fn are_all_new(histories: [History]) -> Bool {
   every history in histories { history == History {} }
@@ -26,61 +24,13 @@ fn is_idle(turbine: Turbine, history: History) -> Bool {
   turbine.minimum_kw > 0 and history.was_off
 }
 
-// The turbines that were running, and still have wind, can meet the allowance together.
-spec fn can_carry_on(turbines: [Turbine], ran_before: [Bool], allowance: Int) -> Bool {
-  kept = range_list(0, turbines.size).map(at => range_if(ran_before.get(at) == true, turbines[at]))
-  least(kept) <= allowance <= most(kept)
-}
-
 fn needs_no_change(histories: [History], turbines: [Turbine], allowance: Kilowatts) -> Bool {
   proved require histories.size == turbines.size, full_output(turbines) <= max_kw
-  claim result == can_carry_on(turbines, were_running(histories), allowance)
+  claim result == can_carry_on(turbines, pasts_of(histories), allowance)
 
   kept = List.filled_by(turbines.size, at => range_if(not histories[at].was_off, turbines[at]))
   together = combined(kept)
   together.low <= allowance <= together.high
-}
-
-// If the running turbines can carry on, they're the only ones with a minimum that run.
-pub spec fn spare_the_turbines(turbines: [Turbine], ran_before: [Bool], targets: [Int]) -> Bool {
-  not can_carry_on(turbines, ran_before, targets.sum()) or every at, turbine in turbines {
-    if turbine.minimum_kw > 0 {
-      ((targets.get(at) else 0) > 0)
-        == (ran_before.get(at) == true and turbine.minimum_kw <= turbine.available_kw)
-    }
-  }
-}
-
-// A marked turbine stops for no unmarked one, unless it was at 0 and the running ones can carry on.
-pub spec fn spare_the_marked(turbines: [Turbine], ran_before: [Bool], targets: [Int]) -> Bool {
-  every at, turbine in turbines {
-    waits = ran_before.get(at) == false and can_carry_on(turbines, ran_before, targets.sum())
-    if turbine.keep_running and not waits { stops_only_for_marked(turbines, targets, at) }
-  }
-}
-
-// A marked turbine that was running stops for none that's been stopped for more `minutes`. Any
-// other way to meet the allowance that runs it stops a marked turbine that was running too, and
-// that has fewer minutes, or has as many and is listed earlier.
-pub spec fn spare_the_least_stopped(
-  turbines: [Turbine],
-  ran_before: [Bool],
-  minutes: [Int],
-  targets: [Int],
-) -> Bool {
-  ran_before.size == minutes.size == turbines.size and every others: List<Int>, at: Int {
-    if meet_alike(turbines, targets, others)
-        and runs_only_in(others, targets, turbines, at)
-        and turbines[at].keep_running
-        and ran_before[at] {
-      any ahead, turbine in turbines {
-        runs_only_in(targets, others, turbines, ahead)
-          and turbine.keep_running
-          and ran_before[ahead]
-          and (minutes[ahead] < minutes[at] or (minutes[ahead] == minutes[at] and ahead < at))
-      }
-    }
-  }
 }
 
 // Each turbine in its turn stops only if it has to, or if it's idle, starts only if it has to.
@@ -101,15 +51,8 @@ pub fn targets_after(histories: [History], turbines: [Turbine], allowance: Kilow
   claim result.sum() == allowance
   claim share_by_range(turbines, result)
   claim are_decided_in(turns_of(histories, turbines, allowance), turbines, result)
-  claim spare_the_turbines(turbines, were_running(histories), result)
-  claim spare_the_marked(turbines, were_running(histories), result)
-  claim spare_the_least_stopped(
-    turbines,
-    were_running(histories),
-    minutes_stopped(histories),
-    result,
-  )
-  claim if are_all_new(histories) { stop_marked_last(turbines, result) }
+  claim keep_outage_stop_rules(turbines, pasts_of(histories), result)
+  claim if are_all_new(histories) { favor_the_first_listed(turbines, result) }
 
   // Totals can take minutes and gigabytes, and none are worked out for a farm that isn't cut.
   claim if allowance == full_output(turbines) { Totals.including_first never called }
@@ -138,10 +81,7 @@ pub fn targets_after(histories: [History], turbines: [Turbine], allowance: Kilow
 
   given = share_out(allowance, ranges)
   prove ranges_of(turbines, given) == ranges
-  proof deciding_in_turn_spares(histories, turbines, turns, given)
-  proof marked_go_first(histories, turbines, turns, given)
-  proof least_stopped_go_first(histories, turbines, turns, given)
-  proof if are_all_new(histories) { queue_is_the_list(histories, turbines, turns, given) }
+  proof the_queue_keeps_the_stop_rules(histories, turbines, turns, given)
   given
 }
 
@@ -195,7 +135,7 @@ spec fn are_turns_of(
   turbines: [Turbine],
   allowance: Int,
 ) -> Bool {
-  carries_on = can_carry_on(turbines, were_running(histories), allowance)
+  carries_on = can_carry_on(turbines, pasts_of(histories), allowance)
   histories.size == turbines.size
     and are_one_each(turns, turbines.size)
     and turns.sorted((a, b) => a.comes_before(b))
