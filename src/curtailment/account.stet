@@ -34,17 +34,22 @@ pub CableAccount is Json {
 
 data CableFields is Json { name: Text, lost_kwh: i128, bottleneck_minutes: Int }
 
-spec fn minutes_of(periods: [PeriodPlan]) -> Int { periods.sum(period => period.minutes) }
+internal spec fn minutes_of(periods: [PeriodPlan]) -> Int { periods.sum(period => period.minutes) }
 
 // What keeps the account's sums from overflowing, and its lookups from failing.
 spec fn can_add_up(periods: [PeriodPlan], scenario: Scenario) -> Bool {
-  minutes_of(periods) <= max_minutes and every period in periods { period.plan.is_within(scenario) }
+  minutes_of(periods) <= max_minutes and every period in periods {
+    period.plan.is_within_max_kw() and period.plan.has_farms_and_cables_of(scenario)
+  }
 }
 
-spec fn Plan.is_within(self, scenario: Scenario) -> Bool {
+spec fn Plan.is_within_max_kw(self) -> Bool {
+  every farm in @farms { 0 <= farm.allowance_kw <= farm.full_kw <= max_kw }
+}
+
+spec fn Plan.has_farms_and_cables_of(self, scenario: Scenario) -> Bool {
   @farms.size == scenario.farms.size and every farm in @farms {
-    0 <= farm.allowance_kw <= farm.full_kw <= max_kw
-      and if farm.bottleneck is some(cable) { scenario.cable_limits_kw.has(cable) }
+    if farm.bottleneck is some(cable) { scenario.cable_limits_kw.has(cable) }
   }
 }
 
@@ -87,7 +92,8 @@ pub spec fn lost_to(cable: Text, farms: [FarmAccount]) -> Int {
   farms.sum(farm => farm.lost_kwh_by_cable.get(cable) else 0)
 }
 
-spec fn FarmAccount.is_within(self, scenario: Scenario) -> Bool {
+// The whole of its loss is split among the scenario's cables.
+spec fn FarmAccount.loses_only_to_cables_of(self, scenario: Scenario) -> Bool {
   @lost_kwh == @lost_kwh_by_cable.values().sum()
     and every cable, kwh in @lost_kwh_by_cable { kwh >= 0 and scenario.cable_limits_kw.has(cable) }
 }
@@ -112,7 +118,7 @@ fn farm_accounts(
     account.name == scenario.farms[at].name and account.adds_up(at, periods)
   }
 
-  claim every account in result { account.is_within(scenario) }
+  claim every account in result { account.loses_only_to_cables_of(scenario) }
 
   var positions = Map<Text, Int>()
   for cable, _ in scenario.cable_limits_kw { positions[cable] = positions.size }
@@ -123,7 +129,7 @@ fn farm_accounts(
     invariant every done, account in accounts {
       account.name == scenario.farms[done].name
         and account.adds_up(done, periods)
-        and account.is_within(scenario)
+        and account.loses_only_to_cables_of(scenario)
     }
 
     lost_kwh_by_cable = rounded_in_order(losses_of(at, periods), positions)
@@ -230,7 +236,7 @@ fn cable_accounts(
   farms: [FarmAccount],
 ) -> List<CableAccount> {
   proved require minutes_of(periods) <= max_minutes,
-    every farm in farms { farm.is_within(scenario) }
+    every farm in farms { farm.loses_only_to_cables_of(scenario) }
   claim every cable in result { cable.lost_kwh == lost_to(cable.name, farms) }
   claim result.sum(cable => cable.lost_kwh) == farms.sum(farm => farm.lost_kwh)
 
@@ -244,7 +250,7 @@ fn cable_accounts(
 
 // Has every cable, in the scenario's order.
 fn losses_by_cable(scenario: Scenario, farms: [FarmAccount]) -> Map<Text, i128> {
-  proved require every farm in farms { farm.is_within(scenario) }
+  proved require every farm in farms { farm.loses_only_to_cables_of(scenario) }
   claim every cable, kwh in result { kwh == lost_to(cable, farms) }
   claim result.values().sum() == farms.sum(farm => farm.lost_kwh)
 

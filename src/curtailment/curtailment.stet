@@ -4,7 +4,7 @@
 
 pub module
 
-part account, periods
+part account, outage_plan, outage_rules, periods, proofs/periods
 
 must not panic
 must terminate
@@ -12,8 +12,11 @@ must terminate
 import format
 import json { Json }
 import time
-import ./dispatch { History, Past, keep_outage_stop_rules, pasts_of }
+import ./dispatch { Past, keep_outage_stop_rules }
 import ./fairness { fair_share_keeps_up, has_fair_share, keeps_up }
+import ./history {
+  History, are_for_turbines_of, are_histories_of, new_histories, pasts_of, record_last_period,
+}
 import ./ledger { Ledger }
 import ./names { shows_nothing }
 import ./outage as outages { length_of, max_minutes }

@@ -2,6 +2,7 @@
 
 part choice, queue, stop_rules, proofs/choice, proofs/queue, proofs/stop_rules
 
+import ./history { History, are_all_new, pasts_of }
 import ./totals { Totals, can_give, gives_in_any_order, gives_up_to_full }
 import ./turbines { Kilowatts, Turbine, can_follow, full_output, max_kw }
 

@@ -3,23 +3,6 @@
 
 part of dispatch
 
-// What a turbine has been through in the outage so far.
-pub data History {
-  was_off: Bool = false,  // its target in the period before was 0, for whatever reason
-  stops: Int = 0,
-  stopped_minutes: Int = 0,
-}
-
-pub spec fn History.past(self) -> Past {
-  Past { was_running: not @was_off, stopped_minutes: @stopped_minutes }
-}
-
-pub spec fn pasts_of(histories: [History]) -> [Past] { histories.map(history => history.past()) }
-
-spec fn are_all_new(histories: [History]) -> Bool {
-  every history in histories { history == History {} }
-}
-
 fn is_idle(turbine: Turbine, history: History) -> Bool {
   turbine.minimum_kw > 0 and history.was_off
 }
