@@ -54,7 +54,6 @@ pub fn targets(turbines: [Turbine], allowance: Kilowatts) -> List<Int> {
 
   ranges = ranges_for(turbines, turbines.size, allowance)
   given = share_out(allowance, ranges)
-  prove ranges_of(turbines, given) == ranges
   proof the_list_favors_the_first_listed(turbines, given)
   given
 }

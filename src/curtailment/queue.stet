@@ -16,7 +16,7 @@ fn needs_no_change(histories: [History], turbines: [Turbine], allowance: Kilowat
   together.low <= allowance <= together.high
 }
 
-// Each turbine in its turn stops only if it has to, or if it's idle, starts only if it has to.
+// Each turbine in its turn stops only if it has to, or if it's a reserve, starts only if it has to.
 spec fn are_decided_in(turns: [Turn], turbines: [Turbine], targets: [Int]) -> Bool {
   if not every turn in turns { 0 <= turn.at < turbines.size } { return false }
   in_turn = turns.map(turn => turbines[turn.at])

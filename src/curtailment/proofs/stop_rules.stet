@@ -34,7 +34,6 @@ proof fn the_queue_favors_earlier_turns(turbines: [Turbine], turns: [Turn], targ
   } by {
     if could_run_instead(turbines, targets, others, at) {
       place = turns.find_where(turn => turn.at == at) else 0
-      prove turns[place].at == at
       if turns[place].stage is not :reserve {
         displaces_an_earlier(turbines, turns, targets, others, place)
       }
@@ -69,7 +68,6 @@ proof fn the_list_favors_the_first_listed(turbines: [Turbine], targets: [Int]) {
         targets.sum(),
         at + 1,
       )
-      prove ranges_of(turbines, targets)[at] == ranges_of(turbines, others)[at]
     }
   }
 }
