@@ -1,12 +1,13 @@
 # Wind farms behind bottlenecks
 
-A library, with a small command, that decides which offshore wind farms must reduce their output
-when shared cables are limited. It cuts the newest connections first, shares a cut among farms that
-were connected on the same day, and stops turbines that would fall below their minimum. It gives
-each turbine a target, and names the cable behind every reduction. It can plan one instant, or a
-whole outage with an account of the lost energy. NOTES.md has the finer rules.
+When an export cable is out of service, several offshore wind farms have to share the cables that
+remain. This library, with its small command, decides how much each farm may give. It cuts the newest
+connections first, sets a target for every turbine, and names the cable behind every cut. It can plan
+one instant, called a *scenario*, or a whole *outage* with an account of the lost energy.
 
-## The command
+## Planning a scenario
+
+Build the command, and run it on the example:
 
     stet release -o out/curtail
     out/curtail examples/scenario.json
@@ -33,11 +34,31 @@ North export    33,000   33,000
 South export    40,000   20,000
 ```
 
-With `--json` it prints the plan as JSON, and with no file it reads standard input. It exits with 1
-if the scenario is refused, 2 for a wrong option or an unreadable file, and 3 if the plan couldn't
-be written. If its reader closes the pipe, it ends quietly by SIGPIPE, which a shell shows as 141.
+A farm's *full output* is what it could give in the present wind, and its *allowance* is what the plan
+lets it give. If the allowance is less, the farm is *cut*, and its *bottleneck* is the cable that has
+no room for more. A cable's *load* is the power that the plan puts on it.
 
-A scenario looks like this:
+In the example, North export can carry 33,000 kW. Gannet was connected first, so it keeps its full
+16,000 kW, which leaves 17,000. Puffin sends all of its power over that cable and Skua sends half, so
+together they would add 34,000. They were connected on the same day, which makes them *peers*, and
+peers are cut by the same percentage. So each gets half of its full output. Tern is the newest farm,
+but it isn't cut, because it only uses South export, which has room.
+
+A farm's allowance is then split among its turbines:
+
+- A turbine runs between its minimum and its available output, or not at all. If it has nothing
+  available, or less than its minimum, it's in *low wind*, as G3 is. That isn't a cut, names no cable,
+  and doesn't count toward the farm's full output.
+- Each of the others, in listed order, runs if the allowance can still be met with it, and is
+  otherwise *stopped*. Skua's turbines each need 6,000 kW, so 10,000 is only enough for S1.
+- Those that run give their minimums, and share the rest in proportion to the widths of their ranges.
+
+With `--json` the command prints the plan as JSON, and with no file it reads standard input. It exits
+with 1 if the input is refused, 2 for a wrong option or an unreadable file, and 3 if the plan couldn't
+be written. If its reader closes the pipe, it ends quietly by SIGPIPE, which a shell shows as 141.
+NOTES.md has the finer rules, such as how ties are settled.
+
+## Writing a scenario
 
 ```json
 {
@@ -53,22 +74,30 @@ A scenario looks like this:
 }
 ```
 
-`fractions` says how much of the farm's power crosses each cable **during the outage**. They needn't
-add up to 1, since cables may be in series. Each is 0, or from 0.000000001 to 1, with any number of
-places and with or without an exponent. It's rounded up to nine places, from its digits as written,
-and the plan and its loads go by that. One between 0 and 0.000000001 is refused, since it may be
-only noise, and to round it up could stop a whole farm.
+Power is in whole kilowatts, from 0 to 1,000,000,000 (a terawatt), which keeps the arithmetic exact.
+
+`fractions` says how much of the farm's power crosses each cable **during the outage**. Here half of
+Skua's crosses North, so Skua may give 6,000 kW. A farm's fractions needn't add up to 1, since cables
+may be in series.
 
 **A tiny fraction on a full cable can stop a whole farm,** because seniority holds however small the
 fraction is. If older farms fill North, a newer one with 0.000001 on it gets 0 kW. Writing 0 avoids
 that, but leaves the farm out of North's load, so what it really puts on the cable isn't counted.
 
-Power is in whole kilowatts, up to 1,000,000,000 for a cable or a farm, which keeps the arithmetic
-exact.
+A fraction is 0, or from 0.000000001 to 1, with any number of places and with or without an exponent.
+It's rounded up to nine places, from its digits as written, and the plan and its loads go by that. One
+between 0 and 0.000000001 is refused, since it may be only noise.
 
-A cable, a farm or a turbine can't have a blank name: one that's empty, or in which each character
-is white space or one that Unicode calls default ignorable, such as a direction mark or a soft
-hyphen. Other names are kept and compared exactly, so `" North"` isn't `"North"`.
+**A scenario is refused whole** if:
+
+- a field is missing, unknown or repeated, or a value is of the wrong kind or out of range;
+- two cables, two farms or two of a farm's turbines have one name;
+- a farm has a fraction on a cable that has no limit, or a full output of over a terawatt;
+- a marked turbine (see below) has a minimum of 0, even if it has no wind;
+- a cable, a farm or a turbine has a blank name. That's one that's empty, or has only white space and
+  characters that Unicode calls default ignorable, such as a direction mark or a soft hyphen.
+
+Other names are kept and compared exactly, so `"North"`, `" North"` and `"north"` all differ.
 
 A refused limit or fraction is named, at any size of file, as in `the fraction of farm "Skua" on
 cable "North" must be 0 to 1`. A farm with no usable name is given by its position, where `farms[0]`
@@ -77,31 +106,35 @@ field "min_kw" at column 3 isn't allowed here`, and a near miss gets a "Did you 
 
 ## Keeping a turbine running
 
-Mark a turbine with `"keep_running": true`, and its farm's other turbines stop in its place. It
-shares as any running turbine does, so it may be `reduced`. A mark changes no farm's allowance, so a
-marked turbine still stops:
+*Mark* a turbine with `"keep_running": true`, and its farm's other turbines stop in its place. The
+field is `false` if it's left out. A marked turbine shares a cut as any running one does, so it may be
+`reduced`. A mark changes no farm's allowance or bottleneck, so a marked turbine still stops in three
+cases:
 
-- for low wind;
-- if the allowance can't be met with it, given which of the marked turbines before it run;
-- in an outage, while it's idle and the running turbines can meet the allowance (see below).
+- It's in low wind.
+- The allowance can't be met with it. Say M is marked and runs from 600 to 700 kW, and U from 400 to
+  1,000. For 900 kW, U runs and M stops. If several marked turbines can't all run, their listed order
+  decides in a scenario, and the queue below decides in an outage.
+- In an outage, it was at 0 in the period before, and the running turbines can meet the allowance. Say
+  S1 and S2 are running, the marked S3 has just got its wind back, and each runs from 400 to 1,000 kW.
+  For 1,500 kW, S3 stays stopped. For 700 kW or 2,100, it starts.
 
-A scenario is refused if `keep_running` isn't `true` or `false`, or if a marked turbine's minimum is
-0. In code, write `Turbine { …, keep_running: true }`. Left out, it's `false`.
+## Planning a whole outage
 
-## A whole outage
+An outage has a `scenario`, a `start` with Z or an offset, and `periods` that follow one another from
+that start. These are the periods of examples/outage.json:
 
-With `--outage`, the command reads a scenario, a start and some periods:
-
-```text
-{"scenario": {…}, "start": "2027-03-01T06:00:00Z", "periods": [
-  {"minutes": 30, "cable_limits_kw": {"North": 1000},
-   "fractions": {"Skua": {"North": 0.5}},
-   "available_kw": {"Skua": {"S1": 800}}}]}
+```json
+[
+  { "minutes": 90, "cable_limits_kw": { "North": 4000 } },
+  { "minutes": 30, "available_kw": { "Gannet": { "G1": 2100 } } },
+  { "minutes": 60, "cable_limits_kw": { "North": 9000 }, "fractions": { "Skua": { "South": 0.3 } } }
+]
 ```
 
-Periods follow one another from `start`, which has Z or an offset. Only `minutes` is needed in a
-period. The other fields change just the values that they name, until they're changed again, and a
-farm may gain a fraction on any of the scenario's cables. A period can't change a mark.
+Only `minutes` is needed in a period. The other fields change just the values that they name, until
+they're changed again, and a farm may gain a fraction on any of the scenario's cables. A period can't
+change a mark.
 
     out/curtail --outage examples/outage.json
 
@@ -131,6 +164,10 @@ Cable  Lost kWh  Bottleneck minutes
 North     5,550                 120
 South     1,000                  60
 ```
+
+Skua is the newer farm, so at first it gets what Gannet leaves on North, and S2 has to stop. When
+Gannet's wind drops, S1 can give Skua's 1,900 kW alone, so S2 isn't restarted. In the last period North
+has room, but 0.3 of Skua's power now crosses South, whose limit is 900 kW.
 
 **Which turbines run.** Each period is planned as its scenario would be alone, except for this. A
 turbine is idle if its minimum is above 0 and its target in the period before was 0, for whatever
@@ -219,6 +256,8 @@ fn main() {
 }
 ```
 
+To mark a turbine, add `keep_running: true` to its fields.
+
 For an outage, call `plan_outage(read_outage(source))`, as the command does, or build one:
 
 ```stet
@@ -247,94 +286,97 @@ number.
 
 ## What's proved
 
-`plan` ends, and doesn't panic, on every scenario. It refuses one only for a blank or repeated name,
-a cable with no limit, a farm over a terawatt or a marked turbine whose minimum is 0, and it always
-refuses those. For every plan that it returns:
+`stet prove` checks what follows for every input. The proofs start from a `Scenario` or an `Outage`,
+and end at its plan. They set no limit on time or memory, so a large enough input can still run out of
+either (see Speed).
 
-- No farm, turbine, cable or bottleneck has a blank name, going by Stet's list of Unicode's default
-  ignorable characters.
+`plan` and `plan_outage` always end, and never panic. Of the scenarios and outages that can be read
+or built, they refuse exactly those that are listed above.
+
+**In every plan,** whether it's for a scenario alone or for a period of an outage:
+
 - No cable carries more than its limit, and its reported load is its true load, rounded up.
 - Each turbine is stopped, or between its minimum and its available output.
 - A farm's turbine targets add up to its allowance.
 - Every farm and turbine that's cut names a bottleneck, and no other does. The farm loads that cable.
 - A farm is never cut for a newer one, or by more than is needed: any turbine targets that gave it
   more would overload its bottleneck, even with every newer farm stopped.
-- Farms that were connected on the same day share a cut in proportion: those targets would still
-  overload it if the farm's peers were also kept below the percentage of full output that it would
-  reach. A peer that's listed earlier may equal that percentage, which is how ties are settled.
-  Percentages can still end far apart: a farm whose minimum doesn't fit may be stopped while its
-  peer isn't cut at all, and a newer farm runs on what's left.
+- Peers share a cut in proportion: those targets would still overload it if the farm's peers were also
+  kept below the percentage of full output that it would reach. A peer that's listed earlier may equal
+  that percentage, which is how ties are settled. Percentages can still end far apart: a farm whose
+  minimum doesn't fit may be stopped while its peer isn't cut at all, and a newer farm runs on what's
+  left.
 - So if a cut farm's turbines could give one more kilowatt, its percentage is at most that kilowatt
   behind any peer that has as large a fraction on its bottleneck.
-- A turbine whose minimum is above 0 is stopped only for low wind, or if its farm's allowance can't
-  be met with it, given which of the turbines before it run. Marked turbines count as listed first.
-- A marked turbine isn't stopped if unmarked ones could stop in its place and the farm would still
-  give exactly its allowance. It is stopped if keeping it running would cost even one kilowatt.
 - The running turbines give their minimums, and share the rest of the allowance in proportion to their
   ranges. Each is less than a kilowatt from its exact share.
 - Each turbine's status (`full`, `reduced`, `stopped` or `low_wind`) agrees with its target and wind.
+- No name is blank, going by Stet's list of Unicode's default ignorable characters.
 
-Those proofs start from a `Scenario` and stop at a `Plan`. They set no limit on time or memory, so a
-large enough scenario can still run out of either (see Speed).
+In the rules below, some turbines "could stop in its place" if the farm would then still give exactly
+its allowance. The rules about stops cover only turbines whose minimum is above 0. Any other that has
+wind is `stopped` whenever its share rounds to 0 kW.
 
-`plan_outage` also ends without a panic. Of the outages that can be read or built, it refuses
-exactly those that are listed above. For every plan that it returns:
+**In a scenario alone:**
+
+- A turbine with wind is stopped only if the allowance can't be met with it, given which of the
+  turbines before it run. Marked turbines count as listed first.
+- So a marked turbine isn't stopped if unmarked ones could stop in its place.
+
+**In an outage:**
 
 - A period's changes set just the values that they name, and carry over to the next period.
-- Each period keeps all of the rules above, except the two about which turbines are stopped. Its
-  allowances, bottlenecks and loads are those that `plan` gives for its scenario.
+- Each period's allowances, bottlenecks and loads are those that `plan` gives for its scenario.
 - If the turbines that were running, and still have wind, can together meet their farm's allowance,
-  no turbine with a minimum is started, or stopped except for low wind.
-- The rule above for marked turbines holds too, with one exception. Once a marked turbine is at 0,
-  even for low wind, it stays there for as long as the running turbines can meet the allowance.
+  none is started, or stopped except for low wind. Before the first period, all count as running.
+- A marked turbine isn't stopped if unmarked ones could stop in its place, unless it was already at 0,
+  even for low wind, and the running turbines can meet the allowance.
 - A marked turbine that was running isn't stopped if unmarked ones, or marked ones that were idle or
-  have more stopped minutes, could stop in its place and the farm would still give exactly its
-  allowance. The minutes are those that the earlier periods show as `stopped`, and ties go as listed.
+  have more stopped minutes, could stop in its place. The minutes are those that the earlier periods
+  show as `stopped`, and ties go as listed.
+- Whatever the queue's order, a turbine is stopped in steps 1 to 3 of "Which turbines run", or started
+  in step 4, only if the allowance can't be met otherwise.
 - A farm's delivered energy, and its loss to each cable that was ever its bottleneck, are the exact
   sums rounded once, halves up. Its total loss, and each cable's, is the sum of those rounded losses.
 - The farms' losses and the cables' add up to the same.
-
-The four steps under "Which turbines run" are proved for whatever queue they're given: a turbine with
-a minimum is stopped in steps 1 to 3, or started in step 4, only if the allowance can't be met
-otherwise. The queue's order is proved only for marked turbines that were running. A turbine with no
-minimum is outside every rule about needless stops, and is `stopped` whenever its share rounds to 0 kW.
-
-Some of these rules are stated by calling the library's own functions, such as `plan`. `stet prove`
-lists it as an assumption that those calls return.
 
 A fraction's rounding has a proof of its own, which starts from a positive one's digits and exponent.
 The fraction is accepted if, and only if, it's from 0.000000001 to 1, and it becomes the least
 nine-place number that isn't below it.
 
+Some of these rules are stated by calling the library's own functions, such as `plan`. `stet prove`
+lists it as an assumption that those calls return.
+
 ## What's only tested
 
-- Which cable is named when several hold a farm back. This is compared with a slow model that raises
-  the farms a step at a time, on farms from a few kilowatts to nearly a terawatt.
-- Which of a farm's turbines get the odd kilowatts when their shares are rounded.
-- The queue's order among unmarked or idle turbines, and the account's stops and stopped minutes. A
-  slow model tries every choice of turbines in each period, and the account is compared with a count
-  minute by minute.
-- That marks change no allowance or bottleneck.
-- That a rank that isn't cut takes little time and memory. All that's proved of it is that splitting
-  an uncut farm's allowance among its turbines starts no subset-sum search (see Speed).
-- Each period's start and so the limit of the year 9999, each cable's bottleneck minutes, and the
-  order of the account's cables and turbines.
-- Finding a fraction's sign, digits and exponent in the JSON. So the rule that no cable is
-  overloaded is proved for the rounded fractions, and tested for the fractions as they were written.
-- Which problem a refusal names, and its wording.
-- Reading JSON, printing the plan, and the command's exit codes. The command isn't proved to be free
-  of panics, so its overflow and indexes are checked at run time.
+`stet test --scripts` runs the tests. They alone check the following.
+
+- Which cable is named when several hold a farm back is compared with a slow model. It raises the
+  farms a step at a time, and is run on farms from a few kilowatts to nearly a terawatt.
+- Another slow model tries every choice of turbines in each period. It checks the queue's order among
+  unmarked or idle turbines, and which turbines get the odd kilowatts when shares are rounded.
+- The account's stops and stopped minutes are compared with a count minute by minute. Tests also cover
+  each period's start and so the limit of the year 9999, each cable's bottleneck minutes, and the order
+  of the account's cables and turbines.
+- Outages are planned with and without their marks, to see that no allowance or bottleneck changes.
+- Large inputs show that peers of which none is cut take little time and memory. All that's proved of
+  this is that splitting an uncut farm's allowance starts no subset-sum search (see Speed).
+- Finding a fraction's sign, digits and exponent in the JSON is only tested. So the rule that no cable
+  is overloaded is proved for the rounded fractions, and tested for the fractions as they were written.
+- So are reading JSON, which problem a refusal names and in what words, printing the plan, and the
+  exit codes. The command isn't proved to be free of panics, so its overflow and indexes are checked
+  at run time.
 
 ## Speed
 
 300 farms of 150 turbines take 0.05 s, and 10,000 farms of 100 take about 1 s and 500 MB. Two things
-are slower, both only in a rank (the farms of one connection day) that has to be cut.
+are slower, both only where a farm or one of its peers has to be cut.
 
-- A rank's time grows with the square of its size, to about 6 s for 5,000 farms that each have their
-  own bottleneck.
+- The time for a group of peers grows with the square of their number, to about 6 s for 5,000 farms
+  that each have their own bottleneck.
 - If a farm's turbines can only be on or off, finding its best total is a subset-sum problem, whose
   time and memory can grow with the farm's kilowatts. 200 turbines of 10 to 15 MW take up to 1 s and
-  200 MB. Time adds up over such farms, and memory over those of one rank. A contrived farm of 28
+  200 MB. Time adds up over such farms, and memory over those that are peers. A contrived farm of 28
   turbines, each twice the last, takes 8 GB, so limit the memory if you don't trust the scenario.
 
 An outage takes about that time for each period, so a rank that isn't cut is quick, whichever of its
