@@ -9,8 +9,8 @@ None.
 3. Each of my turbines is either stopped, or between its minimum and its available output.
 4. My turbines' targets add up to my farm's allowance, in whole kilowatts.
 5. My farm is never cut to make room for a newer one, nor by more than its bottleneck needs.
-6. Farms that were connected on the same day share a cut, in proportion to what they could give, as
-   far as their turbines' minimums and their other cables allow.
+6. Peers (farms that were connected on the same day) share a cut, in proportion to what they could
+   give, as far as their turbines' minimums and their other cables allow.
 7. No plan has a blank name in it.
 8. Every period of an outage keeps rules 1 to 7, with the allowances, bottlenecks and loads of its
    scenario planned alone, even if peers then swap from one period to the next.

@@ -359,7 +359,7 @@ lists it as an assumption that those calls return.
   each period's start and so the limit of the year 9999, each cable's bottleneck minutes, and the order
   of the account's cables and turbines.
 - Outages are planned with and without their marks, to see that no allowance or bottleneck changes.
-- Large inputs show that peers of which none is cut take little time and memory. All that's proved of
+- Large inputs show that peers take little time and memory if none is cut. All that's proved of
   this is that splitting an uncut farm's allowance starts no subset-sum search (see Speed).
 - Finding a fraction's sign, digits and exponent in the JSON is only tested. So the rule that no cable
   is overloaded is proved for the rounded fractions, and tested for the fractions as they were written.
@@ -379,8 +379,8 @@ are slower, both only where a farm or one of its peers has to be cut.
   200 MB. Time adds up over such farms, and memory over those that are peers. A contrived farm of 28
   turbines, each twice the last, takes 8 GB, so limit the memory if you don't trust the scenario.
 
-An outage takes about that time for each period, so a rank that isn't cut is quick, whichever of its
-turbines are idle or marked. Every period's plan is kept in memory, at about 90 bytes for each
+An outage takes about that time for each period, so peers are quick if none is cut, whichever of
+their turbines are idle or marked. Every period's plan is kept in memory, at about 90 bytes for each
 turbine, and about as much again if the period sets every turbine's wind. 527,040 periods of 3
-turbines take 2 s and 500 MB. A week of half hours for 300 farms of 150 turbines takes 4 s and
-1.3 GB, and its JSON is 2.3 GB.
+turbines take 2 s and 500 MB. A week of half hours for 300 farms of 150 turbines takes 4 s and 1.3
+GB, and its JSON is 2.3 GB.
